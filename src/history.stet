@@ -1,0 +1,76 @@
+// What has happened to each release. This is the only state that the program saves.
+import json { Json }
+
+// Releases are numbered from 1, in the order that they were prepared. No number is used twice.
+pub type Number = Int where it >= 1
+
+pub type State =
+  | prepared  // It was copied, and hasn't been cleared to go live.
+  | tried     // It passed the checks before the flip, and the link may name it.
+  | proven    // It passed the checks after the flip too.
+  | rejected
+
+pub data Release {
+  number: Number,
+  state: State,
+  source: Text,  // The built folder that it was copied from.
+  prepared_at: Moment,
+  rejection: Text? = none,  // Why it was rejected.
+}
+
+pub type History { pub readonly releases: List<Release> = [] }
+  claim every index, release in @releases { release.number == index + 1 }
+  // No release is forgotten, none skips its trial, and a rejection is final.
+  claim every method {
+    @releases.size >= (old @releases).size and every index, release in old @releases {
+      @releases[index].state == release.state or may_become(release.state, @releases[index].state)
+    }
+  }
+
+pub History is Json { is_saved = true }
+
+table may_become(from: State, to: State) -> Bool {
+  :prepared | :tried    => true
+  :tried    | :proven   => true
+  :rejected | _         => false
+  _         | :rejected => true
+  _         | _         => false
+}
+
+pub fn History.new() -> History { History {} }
+
+pub fn History.state_of(self, number: Number) -> State? { @releases.get(number - 1)?.state }
+
+pub fn History.next_number(self) -> Number { @releases.size + 1 }
+
+// Adds the release that has the next number.
+pub fn History.add_prepared(edit self, source: Str, now: Moment) {
+  claim @releases.size == (old @releases).size + 1 and @state_of(@releases.size) == :prepared
+
+  @releases.push(Release { number: @next_number(), state: :prepared, source, prepared_at: now })
+}
+
+pub fn History.mark_tried(edit self, number: Number) {
+  require @state_of(number) == :prepared
+  claim @state_of(number) == :tried
+
+  @releases[number - 1].state = :tried
+}
+
+pub fn History.mark_proven(edit self, number: Number) {
+  require @state_of(number) == :tried
+  claim @state_of(number) == :proven
+
+  @releases[number - 1].state = :proven
+}
+
+// A release that's already rejected keeps its first reason.
+pub fn History.reject(edit self, number: Number, reason: Str) {
+  require number <= @releases.size
+  claim @state_of(number) == :rejected
+
+  edit release = @releases[number - 1]
+  if release.state == :rejected { return }
+  release.state = :rejected
+  release.rejection = reason
+}
