@@ -1,0 +1,36 @@
+import ./history { State }
+
+// Returns a site whose releases have these states, and are all on the disk.
+fn site_with(states: [State], live: Number?) -> Snapshot {
+  var history = History.new(), on_disk = Set<Int>()
+  for state in states {
+    number = history.next_number()
+    history.add_prepared("build", Moment.epoch())
+    on_disk.add(number)
+    if state is :tried | :proven { history.mark_tried(number) }
+    if state is :proven { history.mark_proven(number) }
+    if state is :rejected { history.reject(number, "a check failed") }
+  }
+
+  Snapshot { history, on_disk, live }
+}
+
+test "rollback skips every release that isn't proven" {
+  skipped = each(State.prepared, State.tried, State.rejected)
+  expect site_with([:proven, :proven, skipped, :proven], 4).rollback_target() == 2
+}
+
+test "rollback skips a release whose folder is gone" {
+  var site = site_with([:proven, :proven, :proven], 3)
+  _ = site.on_disk.swap_remove(2)
+  expect site.rollback_target() == 1
+}
+
+test "there's no rollback target until a second release is live" {
+  expect site_with([], none).rollback_target() is none
+  expect site_with([:rejected, :proven], 2).rollback_target() is none
+}
+
+test "a link that was moved to an older release leaves the newest proven one as the target" {
+  expect site_with([:proven, :proven, :proven], 1).rollback_target() == 3
+}

@@ -1,0 +1,27 @@
+// Describes a site for a person to read.
+import printf
+import ./history { Number, Release }
+import ./snapshot { Snapshot }
+
+pub fn describe(site: Snapshot) -> Text {
+  var text = "live: {number_or_none(site.live)}\n"
+  text.add("rollback target: {number_or_none(site.rollback_target())}\n")
+  if not site.history.releases.is_empty() { text.add("\n") }
+
+  width = "{site.history.releases.size}".size
+  for release in reverse site.history.releases {
+    text.add("{"{release.number}".pad_start(width)}  {describe_release(site, release)}\n")
+  }
+
+  text
+}
+
+fn number_or_none(number: Number?) -> Text { number.map(known => "{known}") else "none" }
+
+fn describe_release(site: Snapshot, release: Release) -> Text {
+  (to_the_second, _) = "{release.prepared_at}".cut('.')
+  var line = "{release.state.name.pad_end(8)}  {to_the_second}Z  {release.source}"
+  if release.rejection is some(reason) { line.add("  ({reason})") }
+  if not site.on_disk.has(release.number) { line.add("  [removed]") }
+  printf.replace_control_chars(line)
+}
