@@ -1,19 +1,22 @@
 // flip SITE COMMAND
 import cli
 import io
-import ./site
+import ./deploy
+import ./site { Site }
 import ./status
 
 // Deploys to a site by flipping its link `current` between release folders.
 data Options { site: cli.File, action: Action }
 
 type Action =
-  | status  // show the live release, its rollback target and the history
+  | deploy(build: cli.File)  // copy a built folder to a new release, and flip to it
+  | status                   // show the live release, its rollback target and the history
 
 Options is cli.Cli { site as "SITE", action as "COMMAND" }
 
 fn run(path: Path, action: Action) {
   match action {
+    :deploy(build) => deploy.deploy(Site.open(path), build.path())
     :status => io.write_stdout(status.describe(site.read_snapshot(path)))
   }
 }

@@ -1,8 +1,6 @@
 // These tests run the real main on a simulated machine.
-import file_details
-import io
-import system
 import server/scenarios { CommandResult, main_host, run_command, write_file }
+import ./helpers { make_link }
 
 with scenarios
 
@@ -18,13 +16,6 @@ fn with_two_releases(scene: fn()) {
     write_file("site/.flip/history.json", two_releases)
     for number in 1..=2 { write_file("site/releases/{number}/app", "") }
     scene()
-  })
-}
-
-fn make_link(target: Str, at: Str) {
-  main_host().run_function(() => {
-    io.remove(system.any_path(at))
-    file_details.make_symlink(system.any_path(target), system.any_path(at))
   })
 }
 

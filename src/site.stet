@@ -3,18 +3,89 @@
 //     current -> releases/7
 //     releases/7/         a complete release
 //     .flip/history.json
+//     .flip/incoming/     the release that's being copied
+//     .flip/next          the link that's about to replace current
 import error
 import file_details
 import io
 import json
 import system
+import ./copying
 import ./history { History, Number }
 import ./snapshot { Snapshot }
 
 const link_name = "current"
 const history_file = ".flip/history.json"
+const incoming_folder = ".flip/incoming"
+
+// This is long enough to outlast a `status`. A run doesn't queue behind another deploy, since the
+// site would no longer be as its operator last saw it.
+const lock_wait = 1s
+
+// A site that this run alone may change.
+pub type Site { path: Path, top: io.Folder, lock: io.Lock }
 
 fn release_folder(number: Number) -> Text { "releases/{number}" }
+
+pub fn Site.open(path: Path) -> Site {
+  top = io.Folder.open_to_edit(path)
+  lock = top.lock(lock_wait) catch io.Error { reason: :busy, .. } {
+    fail error.other("another run is changing this site")
+  }
+
+  // A run that was killed may have renamed something without syncing it. This run is about to rely
+  // on what it sees, so that has to survive a power cut.
+  for folder in [".flip", "releases"] {
+    top.make_folders(folder)
+    top.sync(folder)
+  }
+
+  top.sync()
+  Site { path, top, lock }
+}
+
+pub fn Site.snapshot(self) -> Snapshot { read_snapshot(@path) }
+
+// Every change to the history goes through here, and is durable when this returns.
+pub fn Site.record(self, change: fn(edit History)) {
+  var history = read_history(@top)
+  change(edit history)
+  @top.save(history_file, json.pretty(json.encode(history)) + "\n")
+}
+
+// Copies the build to where `install` takes it from.
+pub fn Site.stage(self, build: Path, number: Number) {
+  if file_details.metadata_in(@top, release_folder(number)) is not none {
+    fail error.other("releases/{number} isn't in the history, so move it away first")
+  }
+
+  original = io.Folder.open_to_read(build)
+  if io.is_within("{@path}/.flip/incoming", build) {
+    fail error.other("the site is inside the built folder")
+  }
+
+  @top.remove_tree(incoming_folder)
+  @top.make_folders(incoming_folder)
+  {
+    copying.copy_build(original, @top.subfolder(incoming_folder))
+    @top.sync_tree(incoming_folder)
+  } catch e {
+    @top.remove_tree(incoming_folder)  // It may be what filled the disk.
+    fail e
+  }
+}
+
+// One rename makes the release appear, so no folder in releases/ is ever partly copied.
+pub fn Site.install(self, number: Number) {
+  @top.rename_new(incoming_folder, release_folder(number))
+}
+
+// One rename replaces the link, so there's no moment without one.
+pub fn Site.flip(self, number: Number) {
+  @top.remove(".flip/next", durable: false)
+  copying.make_link(@top.subfolder(".flip"), "next", release_folder(number))
+  @top.rename(".flip/next", link_name)
+}
 
 // The link is read before the history, since a release is in the history before the link names it.
 // So this also works beside a run that's changing the site.

@@ -1,0 +1,52 @@
+// A simulated machine with a site in site/ and a built folder in build/.
+import file_details
+import io
+import system
+import server/scenarios { main_host, read_file, run_command, write_file }
+import ./main
+
+pub fn with_site(scene: fn()) {
+  scenarios.run(main.main, autostart: false, () => {
+    main_host().run_function(() => io.make_folders("site"))
+    scene()
+  })
+}
+
+// Both files have the version, so that a test can tell a whole release from a part or a mixture.
+pub fn build(version: Str) {
+  for name in ["app", "lib/code"] { write_file("build/{name}", version) }
+}
+
+// Returns the exit code.
+pub fn deploy(version: Str) -> Int {
+  build(version)
+  run_command("site deploy build").exit_code
+}
+
+// Reads a file as a web server would, through any links.
+pub fn read_through(path: Str) -> Text? {
+  main_host().run_function(() => {
+    io.read_text(system.any_path(path)) catch io.Error { reason: :missing, .. } { none }
+  })
+}
+
+// Returns the version in a release's folder, and fails the test unless the release is whole.
+pub fn version_in(folder: Str) -> Text {
+  version = read_through("{folder}/app") else panic("{folder} has no release")
+  expect read_through("{folder}/lib/code") == version
+  version
+}
+
+pub fn live_version() -> Text { version_in("site/current") }
+
+pub fn names_in(folder: Str) -> List<Text> {
+  main_host().run_function(() => io.list_names(system.any_path(folder)))
+}
+
+// Replaces whatever is at `at`.
+pub fn make_link(target: Str, at: Str) {
+  main_host().run_function(() => {
+    io.remove_tree(system.any_path(at))
+    file_details.make_symlink(system.any_path(target), system.any_path(at))
+  })
+}
