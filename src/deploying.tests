@@ -50,3 +50,50 @@ test "a folder that the history doesn't know is never replaced" {
     expect read_through("site/releases/1/app") == "by hand"
   })
 }
+
+test "every release sees the same shared folder, whatever the build has there" {
+  with_site(() => {
+    expect deploy("one") == 0
+    write_file("build/public/uploads/sample.png", "sample")
+    expect deploy("two") == 0
+    for number in 1..=2 {
+      expect names_in("site/releases/{number}/public/uploads") == ["cat.png"]
+    }
+  })
+}
+
+test "a shared path may be a file, or a link to another disk" {
+  with_site(() => {
+    write_file("site/flip.json", `{"shared": [".env", "media"]}`)
+    write_file("site/shared/.env", "secret")
+    write_file("disk/dog.png", "dog")
+    make_link("/here/disk", "site/shared/media")
+    expect deploy("one") == 0
+    expect read_through("site/current/.env") == "secret"
+    expect read_through("site/current/media/dog.png") == "dog"
+  })
+}
+
+test "a shared path that's missing stops the deploy" {
+  with_site(() => {
+    write_file("site/flip.json", `{"shared": [".env"]}`)
+    expect deploy("one") == 2 and names_in("site/releases").is_empty()
+  })
+}
+
+test "a link in the build can't lead a shared path's replacement to the real uploads" {
+  with_site(() => {
+    build("one")
+    make_link(each("../../shared/public", "/here/site/shared/public"), "build/public")
+    expect deploy("one") == 2
+    expect read_through("site/shared/public/uploads/cat.png") == "cat"
+  })
+}
+
+test "a folder without settings isn't taken for a site" {
+  with_site(() => {
+    write_file("home/notes", "")
+    build("one")
+    expect run_command("home deploy build").exit_code == 2 and names_in("home") == ["notes"]
+  })
+}

@@ -5,9 +5,12 @@ import system
 import server/scenarios { main_host, read_file, run_command, write_file }
 import ./main
 
+const config = `{"shared": ["public/uploads"]}`
+
 pub fn with_site(scene: fn()) {
   scenarios.run(main.main, autostart: false, () => {
-    main_host().run_function(() => io.make_folders("site"))
+    write_file("site/flip.json", config)
+    write_file("site/shared/public/uploads/cat.png", "cat")
     scene()
   })
 }

@@ -1,7 +1,9 @@
 // The folder that a team deploys to:
 //
+//     flip.json           the team's settings
 //     current -> releases/7
 //     releases/7/         a complete release
+//     shared/             what releases link to, such as uploads
 //     .flip/history.json
 //     .flip/incoming/     the release that's being copied
 //     .flip/next          the link that's about to replace current
@@ -10,8 +12,10 @@ import file_details
 import io
 import json
 import system
+import ./config { Config }
 import ./copying
 import ./history { History, Number }
+import ./shared_paths
 import ./snapshot { Snapshot }
 
 const link_name = "current"
@@ -23,11 +27,12 @@ const incoming_folder = ".flip/incoming"
 const lock_wait = 1s
 
 // A site that this run alone may change.
-pub type Site { path: Path, top: io.Folder, lock: io.Lock }
+pub type Site { pub readonly config: Config, path: Path, top: io.Folder, lock: io.Lock }
 
 fn release_folder(number: Number) -> Text { "releases/{number}" }
 
 pub fn Site.open(path: Path) -> Site {
+  config = config.load(path)
   top = io.Folder.open_to_edit(path)
   lock = top.lock(lock_wait) catch io.Error { reason: :busy, .. } {
     fail error.other("another run is changing this site")
@@ -41,7 +46,7 @@ pub fn Site.open(path: Path) -> Site {
   }
 
   top.sync()
-  Site { path, top, lock }
+  Site { config, path, top, lock }
 }
 
 pub fn Site.snapshot(self) -> Snapshot { read_snapshot(@path) }
@@ -53,12 +58,13 @@ pub fn Site.record(self, change: fn(edit History)) {
   @top.save(history_file, json.pretty(json.encode(history)) + "\n")
 }
 
-// Copies the build to where `install` takes it from.
+// Copies the build to where `install` takes it from, and connects its shared paths.
 pub fn Site.stage(self, build: Path, number: Number) {
   if file_details.metadata_in(@top, release_folder(number)) is not none {
     fail error.other("releases/{number} isn't in the history, so move it away first")
   }
 
+  shared_paths.require_all(@path, @config.shared)
   original = io.Folder.open_to_read(build)
   if io.is_within("{@path}/.flip/incoming", build) {
     fail error.other("the site is inside the built folder")
@@ -67,7 +73,9 @@ pub fn Site.stage(self, build: Path, number: Number) {
   @top.remove_tree(incoming_folder)
   @top.make_folders(incoming_folder)
   {
-    copying.copy_build(original, @top.subfolder(incoming_folder))
+    incoming = @top.subfolder(incoming_folder)
+    copying.copy_build(original, incoming)
+    for path in @config.shared { shared_paths.connect(incoming, path) }
     @top.sync_tree(incoming_folder)
   } catch e {
     @top.remove_tree(incoming_folder)  // It may be what filled the disk.

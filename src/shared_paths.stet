@@ -1,0 +1,30 @@
+// The paths that outlive releases. Each is kept in the site's shared/, and a release has a link.
+import error
+import io
+import system
+import ./config { SharedPath }
+import ./copying
+
+// A missing path isn't made, since it may be a secret that nobody has written yet, or a disk that
+// isn't mounted.
+pub fn require_all(site: Path, paths: [SharedPath]) {
+  for path in paths {
+    // The operator may have linked it to anywhere.
+    kept = system.any_path("{site}/shared/{path}")
+    if io.stat(kept) is none { fail error.other("{kept} doesn't exist, so make it first") }
+  }
+}
+
+// Replaces whatever the build has at `path`. No link in the build is followed on the way there.
+// The new link is relative, so that the site can be moved.
+pub fn connect(release: io.Folder, path: SharedPath) {
+  if path.cut_last('/') is (parent, some(_)) { release.make_folders(parent, durable: false) }
+  release.remove_tree(path, durable: false)
+  release.with_parent(path, (parent, name) => copying.make_link(parent, name, link_target(path)))
+}
+
+// A release is two folders below the top of the site.
+fn link_target(path: SharedPath) -> Text { "{"../".repeat(path.count("/") + 2)}shared/{path}" }
+
+expect link_target(".env") == "../../shared/.env"
+expect link_target("public/uploads") == "../../../shared/public/uploads"
