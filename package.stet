@@ -5,3 +5,5 @@ limits src/main.stet
   // A shared path may be a link to anywhere.
   may read anything
   may edit $1
+  may run /bin/sh -c *
+  only src/checks may use exec.any_program

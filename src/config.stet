@@ -6,10 +6,23 @@ import json { Json }
 pub type SharedPath = Text
   where is_plain_path(it), "has to be a path inside the release, such as public/uploads"
 
-pub data Config { shared: List<SharedPath> = [] }
-  where not has_overlap(shared), "one shared path can't repeat another, or be inside it"
+// The shell would take a blank line for a check that passed.
+pub type Check = Text where not it.is_blank() and not it.has(0), "has to be a shell command"
+
+pub type Positive = Int where it >= 1
+
+pub data Config {
+  shared: List<SharedPath> = [],
+  checks_before: List<Check> = [],
+  checks_after: List<Check> = [],
+  check_timeout_seconds: Positive? = none,
+} where not has_overlap(shared), "one shared path can't repeat another, or be inside it"
 
 pub Config is Json
+
+pub fn Config.check_timeout(self) -> Duration {
+  @check_timeout_seconds.map(seconds => Duration.from_seconds(seconds)) else forever
+}
 
 fn is_plain_path(path: Str) -> Bool {
   not path.has(0) and path.split('/').all(name => name is not "" | "." | "..")
@@ -39,3 +52,7 @@ test "shared paths don't overlap" {
 }
 
 test "a misspelled setting is refused" { expect parse(`{"share": []}`) fails json.Error { .. } }
+
+test "a blank check is refused" {
+  expect parse(`{"checks_after": [" "]}`) fails json.Error { .. }
+}

@@ -1,13 +1,29 @@
 // Takes a release from a built folder to being live.
 import io
+import system
+import ./checks { Verdict }
 import ./history { Number }
 import ./site { Site }
 
-pub fn deploy(site: Site, build: Path) {
+pub table Outcome | exit_code: u8 {
+  done            | 0
+  rejected        | 1  // The new release was rejected, and isn't live.
+  unhealthy       | 3  // The live release failed its checks, and has to be looked at.
+}
+
+pub fn deploy(site: Site, build: Path) -> Outcome {
   number = prepare(site, build)
+  if site.run_checks(:before, number) is :failed(reason) {
+    say_rejected(number, reason)
+    site.record((edit history) => history.reject(number, reason))
+    return :rejected
+  }
+
+  site.sync_release(number)
   site.record((edit history) => history.mark_tried(number))
   site.flip(number)
-  say("release {number} is live")
+  say("flipped to release {number}")
+  finish_trial(site, number)
 }
 
 // The history gets the release before its folder appears, so a kill can't leave a folder in
@@ -21,6 +37,69 @@ fn prepare(site: Site, build: Path) -> Number {
   site.install(number)
   say("prepared release {number}")
   number
+}
+
+// Proves the live release, or else rejects it and goes back.
+fn finish_trial(site: Site, number: Number) -> Outcome {
+  :failed(reason) = judge(site, number) else {
+    site.record((edit history) => history.mark_proven(number))
+    say("release {number} is proven")
+    return :done
+  }
+
+  start_going_back(site, number, reason) catch e {
+    // The bad release may be what filled the disk, and it mustn't stay live for that. The next run
+    // will see that it was tried and isn't live, and reject it then.
+    _ = return_to_proven(site)
+    fail e
+  }
+
+  if finish_going_back(site) == :done { :rejected } else { :unhealthy }
+}
+
+fn judge(site: Site, number: Number) -> Verdict {
+  verdict = site.run_checks(:after, number)
+  if verdict is :passed and site.snapshot().live != number {
+    return :failed("the link was moved during its checks")
+  }
+
+  verdict
+}
+
+// The rejection is saved before the link moves, so a kill can't leave the release as a rollback
+// target.
+fn start_going_back(site: Site, from: Number, reason: Str) {
+  say_rejected(from, reason)
+  site.record((edit history) => {
+    history.reject(from, reason)
+    history.start_going_back()
+  })
+}
+
+fn finish_going_back(site: Site) -> Outcome {
+  outcome = return_to_proven(site)
+  site.record((edit history) => history.finish_going_back())
+  outcome
+}
+
+// The checks run after this flip too, since one of them may be what restarts the application. If
+// they fail, the cause is probably outside the release, so it stays proven and live. Otherwise a
+// database that's down would get every release rejected in turn.
+fn return_to_proven(site: Site) -> Outcome {
+  target = site.snapshot().way_back() else {
+    say("there's no proven release to go back to, so the link stays as it is")
+    return :unhealthy
+  }
+
+  site.flip(target)
+  say("went back to release {target}")
+  :failed(reason) = site.run_checks(:after, target) else return :done
+  say("release {target} stays live, but {system.unquoted_line(reason)}")
+  :unhealthy
+}
+
+fn say_rejected(number: Number, reason: Str) {
+  say("rejecting release {number}: {system.unquoted_line(reason)}")
 }
 
 fn say(line: LogLine) { Log.line("flip: {line}") }

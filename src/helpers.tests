@@ -1,16 +1,29 @@
 // A simulated machine with a site in site/ and a built folder in build/.
+import exec { Script }
 import file_details
 import io
+import json
 import system
 import server/scenarios { main_host, read_file, run_command, write_file }
+import ./history
 import ./main
 
-const config = `{"shared": ["public/uploads"]}`
+with scenarios
+
+const config = `
+  {
+    "shared": ["public/uploads"],
+    "checks_before": ["lint", "unit"],
+    "checks_after": ["smoke"],
+    "check_timeout_seconds": 60
+  }
+  `
 
 pub fn with_site(scene: fn()) {
   scenarios.run(main.main, autostart: false, () => {
     write_file("site/flip.json", config)
     write_file("site/shared/public/uploads/cat.png", "cat")
+    Exec.register("/bin/sh", Script {})
     scene()
   })
 }
@@ -52,4 +65,24 @@ pub fn make_link(target: Str, at: Str) {
     io.remove_tree(system.any_path(at))
     file_details.make_symlink(system.any_path(target), system.any_path(at))
   })
+}
+
+// Checks pass, unless a test says otherwise.
+pub fn next_check(line: Str, script: Script) { Exec.register_once("/bin/sh", script, [line]) }
+
+pub fn fail_next(line: Str) { next_check(line, Script { code: 1 }) }
+
+// Returns each check that has run, with the release that it ran for, as in "smoke 2".
+pub fn checks_run() -> List<Text> {
+  var found = List<Text>()
+  for index, words in Exec.calls {
+    found.push("{words[3]} {Exec.start_settings[index].env[1].value}")
+  }
+
+  found
+}
+
+pub fn states() -> List<history.State> {
+  saved = read_file("site/.flip/history.json") else return []
+  json.decode<history.History>(saved).releases.map(release => release.state)
 }

@@ -18,7 +18,12 @@ pub data Release {
   rejection: Text? = none,  // Why it was rejected.
 }
 
-pub type History { pub readonly releases: List<Release> = [] }
+pub type History {
+  pub readonly releases: List<Release> = [],
+  // True from when the live release is rejected until the link is back on a proven one, and that
+  // has been checked.
+  pub readonly is_going_back: Bool = false,
+}
   claim every index, release in @releases { release.number == index + 1 }
   // No release is forgotten, none skips its trial, and a rejection is final.
   claim every method {
@@ -74,3 +79,7 @@ pub fn History.reject(edit self, number: Number, reason: Str) {
   release.state = :rejected
   release.rejection = reason
 }
+
+pub fn History.start_going_back(edit self) { @is_going_back = true }
+
+pub fn History.finish_going_back(edit self) { @is_going_back = false }

@@ -1,7 +1,7 @@
 // flip SITE COMMAND
 import cli
 import io
-import ./deploy
+import ./deploy { Outcome }
 import ./site { Site }
 import ./status
 
@@ -14,15 +14,18 @@ type Action =
 
 Options is cli.Cli { site as "SITE", action as "COMMAND" }
 
-fn run(path: Path, action: Action) {
+fn run(path: Path, action: Action) -> Outcome {
   match action {
     :deploy(build) => deploy.deploy(Site.open(path), build.path())
-    :status => io.write_stdout(status.describe(site.read_snapshot(path)))
+    :status => {
+      io.write_stdout(status.describe(site.read_snapshot(path)))
+      :done
+    }
   }
 }
 
 fn main() -> u8 {
   options = cli.read<Options>("flip") catch e { return cli.report(e) }
-  run(options.site.path(), options.action) catch e { return io.report(2, "flip: {e}") }
-  0
+  outcome = run(options.site.path(), options.action) catch e { return io.report(2, "flip: {e}") }
+  outcome.exit_code
 }

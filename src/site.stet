@@ -12,6 +12,7 @@ import file_details
 import io
 import json
 import system
+import ./checks { Phase, Verdict }
 import ./config { Config }
 import ./copying
 import ./history { History, Number }
@@ -88,8 +89,16 @@ pub fn Site.install(self, number: Number) {
   @top.rename_new(incoming_folder, release_folder(number))
 }
 
+pub fn Site.run_checks(self, phase: Phase, number: Number) -> Verdict {
+  checks.run(@path, @config, phase, number)
+}
+
+// Makes what the checks wrote in a release durable, since it may not run without that.
+pub fn Site.sync_release(self, number: Number) { @top.sync_tree(release_folder(number)) }
+
 // One rename replaces the link, so there's no moment without one.
 pub fn Site.flip(self, number: Number) {
+  _ = @top.subfolder(release_folder(number))  // This fails if the folder has gone.
   @top.remove(".flip/next", durable: false)
   copying.make_link(@top.subfolder(".flip"), "next", release_folder(number))
   @top.rename(".flip/next", link_name)

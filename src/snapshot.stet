@@ -25,3 +25,9 @@ pub fn Snapshot.rollback_target(self) -> Number? {
 
   @history.releases.last_where(release => @can_roll_back_to(release.number))?.number
 }
+
+// Returns where going back ends. A link that's on a proven release has arrived, so repeating this
+// after a kill doesn't go back any further.
+pub fn Snapshot.way_back(self) -> Number? {
+  if @live is some(live) and @history.state_of(live) == :proven { live } else { @rollback_target() }
+}

@@ -34,3 +34,7 @@ test "there's no rollback target until a second release is live" {
 test "a link that was moved to an older release leaves the newest proven one as the target" {
   expect site_with([:proven, :proven, :proven], 1).rollback_target() == 3
 }
+
+test "going back ends at the rollback target, however often it's repeated" {
+  expect site_with([:proven, :proven, :rejected], each(3, 2)).way_back() == 2
+}

@@ -1,0 +1,62 @@
+// Runs the team's checks, which are shell lines.
+import exec
+import io
+import system
+import ./config { Config }
+import ./history { Number }
+
+pub type Phase = before | after  // The flip.
+
+pub type Verdict = passed | failed(reason: Text)
+
+// Runs the phase's checks in order, in the release's folder, and stops at the first that fails.
+pub fn run(site: Path, config: Config, phase: Phase, number: Number) -> Verdict {
+  // A check that wasn't seen to exit with 0 has failed.
+  claim if succeeds and result is :passed {
+    every run_line(_, _, _) returned status { status is :exited(0) }
+  }
+
+  folder: Path = "{site}/releases/{number}"
+  options = exec.Start {
+    folder: folder.any_links(),
+    output: :inherit,
+    error: :inherit,
+    // A check may restart the application, which then has to keep running. But a check that times
+    // out, or is running when this program is killed, ends along with all that it started.
+    group: :tree_until_exit,
+    env: [
+      exec.Variable { name: "FLIP_SITE", value: io.real_path(site) },
+      exec.Variable { name: "FLIP_RELEASE", value: "{number}" },
+    ],
+  }
+
+  lines = match phase {
+    :before => config.checks_before
+    :after => config.checks_after
+  }
+
+  for line in lines {
+    status = run_line(line, options, config.check_timeout())
+    if status is not :exited(0) {
+      return :failed("the check `{line}` {describe(status)} {phase} the flip")
+    }
+  }
+
+  :passed
+}
+
+fn run_line(line: Str, options: exec.Start, timeout: Duration) -> exec.ExitStatus {
+  (exec.run(exec.any_program("/bin/sh", ["-c", "--", line]), options, timeout) catch e {
+    e.result
+  }).status
+}
+
+fn describe(status: exec.ExitStatus) -> Text {
+  match status {
+    :exited(code) => "exited with {code}"
+    :killed(signal) => "was killed by signal {signal}"
+    :timed_out => "timed out"
+    :failed(reason) => "couldn't be run ({reason})"
+    :not_runnable | :needs_terminal | :too_large | :canceled => "couldn't be run ({status})"
+  }
+}

@@ -1,0 +1,92 @@
+import exec { Script }
+import server/scenarios {
+  CommandResult, main_host, run_command, set_disk_fault, start_command, wait,
+}
+import ./helpers {
+  build, checks_run, deploy, fail_next, live_version, make_link, next_check, read_through, states,
+  with_site,
+}
+
+with scenarios
+
+test "a release that passes every check is proven" {
+  with_site(() => {
+    expect deploy("one") == 0 and states() == [:proven]
+    expect checks_run() == ["lint 1", "unit 1", "smoke 1"]
+  })
+}
+
+test "a release that fails a check before the flip never goes live" {
+  with_site(() => {
+    expect deploy("one") == 0
+    next_check(
+      "lint",
+      each(Script { code: 1 }, Script { runnable: false }, Script { steps: [:sleep(1h)] }),
+    )
+    expect deploy("two") == 1 and live_version() == "one" and states() == [:proven, :rejected]
+    expect not checks_run().has("unit 2") and not checks_run().has("smoke 2")
+  })
+}
+
+test "a release that fails a check after the flip is replaced by the last proven one" {
+  with_site(() => {
+    expect deploy("one") == 0
+    build("two")
+    fail_next("smoke")
+    expect run_command("site deploy build") == CommandResult {
+      exit_code: 1,
+      stderr: """
+        flip: prepared release 2
+        flip: flipped to release 2
+        flip: rejecting release 2: the check `smoke` exited with 1 after the flip
+        flip: went back to release 1
+
+        """,
+    }
+
+    expect live_version() == "one" and states() == [:proven, :rejected]
+    expect checks_run().last_items(2) == ["smoke 2", "smoke 1"]
+  })
+}
+
+test "an outage doesn't get proven releases rejected" {
+  with_site(() => {
+    expect deploy("one") == 0 and deploy("two") == 0
+    for _ in 0..3 { fail_next("smoke") }
+    expect deploy("three") == 3
+    expect live_version() == "two" and states() == [:proven, :proven, :rejected]
+  })
+}
+
+test "a first release that fails after the flip stays live, until another replaces it" {
+  with_site(() => {
+    fail_next("smoke")
+    expect deploy("one") == 3 and live_version() == "one" and states() == [:rejected]
+    expect deploy("two") == 0 and live_version() == "two"
+  })
+}
+
+test "a release isn't proven by checks that ran while another was live" {
+  with_site(() => {
+    expect deploy("one") == 0
+    build("two")
+    next_check("smoke", Script { steps: [:sleep(30s)] })
+    process = start_command("site deploy build")
+    wait(10s)
+    make_link("releases/1", "site/current")
+    expect process.wait_for_exit(1m) == 1 and states() == [:proven, :rejected]
+  })
+}
+
+test "a bad release doesn't stay live because the disk is full" {
+  with_site(() => {
+    expect deploy("one") == 0
+    build("two")
+    next_check("smoke", Script { code: 1, steps: [:sleep(30s)] })
+    process = start_command("site deploy build")
+    wait(10s)
+    expect live_version() == "two"
+    main_host().edit_disk(disk => disk.free_bytes = 0)
+    expect process.wait_for_exit(1m) == 2 and live_version() == "one"
+  })
+}
