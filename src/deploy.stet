@@ -1,4 +1,5 @@
-// Takes a release from a built folder to being live.
+// Moves a site from one release to another.
+import error
 import io
 import system
 import ./checks { Verdict }
@@ -24,6 +25,17 @@ pub fn deploy(site: Site, build: Path) -> Outcome {
   site.flip(number)
   say("flipped to release {number}")
   finish_trial(site, number)
+}
+
+pub fn roll_back(site: Site) -> Outcome {
+  snapshot = site.snapshot()
+  live = snapshot.live else fail error.other("no release is live")
+  if snapshot.rollback_target() is none {
+    fail error.other("there's no proven release to roll back to")
+  }
+
+  start_going_back(site, live, "rolled back")
+  finish_going_back(site)
 }
 
 // The history gets the release before its folder appears, so a kill can't leave a folder in

@@ -39,6 +39,8 @@ pub fn deploy(version: Str) -> Int {
   run_command("site deploy build").exit_code
 }
 
+pub fn roll_back() -> Int { run_command("site rollback").exit_code }
+
 // Reads a file as a web server would, through any links.
 pub fn read_through(path: Str) -> Text? {
   main_host().run_function(() => {
@@ -85,4 +87,8 @@ pub fn checks_run() -> List<Text> {
 pub fn states() -> List<history.State> {
   saved = read_file("site/.flip/history.json") else return []
   json.decode<history.History>(saved).releases.map(release => release.state)
+}
+
+pub fn remove_tree(path: Str) {
+  main_host().run_function(() => io.remove_tree(system.any_path(path)))
 }

@@ -10,6 +10,7 @@ data Options { site: cli.File, action: Action }
 
 type Action =
   | deploy(build: cli.File)  // copy a built folder to a new release, and flip to it
+  | rollback                 // reject the live release, and flip to the newest proven one
   | status                   // show the live release, its rollback target and the history
 
 Options is cli.Cli { site as "SITE", action as "COMMAND" }
@@ -17,6 +18,7 @@ Options is cli.Cli { site as "SITE", action as "COMMAND" }
 fn run(path: Path, action: Action) -> Outcome {
   match action {
     :deploy(build) => deploy.deploy(Site.open(path), build.path())
+    :rollback => deploy.roll_back(Site.open(path))
     :status => {
       io.write_stdout(status.describe(site.read_snapshot(path)))
       :done

@@ -1,0 +1,54 @@
+import exec { Script }
+import server/scenarios { check_concurrent, run_command, start_command, wait }
+import ./helpers {
+  build, deploy, fail_next, live_version, next_check, remove_tree, roll_back, states, with_site,
+}
+
+with scenarios
+
+test "rollbacks step back through the proven releases, and then refuse" {
+  with_site(() => {
+    expect deploy("one") == 0 and deploy("two") == 0
+    fail_next(each("unit", "smoke"))
+    expect deploy("bad") == 1 and deploy("four") == 0
+
+    expect roll_back() == 0 and live_version() == "two"
+    expect roll_back() == 0 and live_version() == "one"
+    expect roll_back() == 2 and live_version() == "one"
+    expect states() == [:proven, :rejected, :rejected, :rejected]
+  })
+}
+
+test "a release that was rolled back never returns" {
+  with_site(() => {
+    expect deploy("one") == 0 and deploy("two") == 0 and roll_back() == 0
+    expect deploy("three") == 0 and roll_back() == 0 and live_version() == "one"
+  })
+}
+
+test "rollback skips a release that someone deleted" {
+  with_site(() => {
+    for version in ["one", "two", "three"] { expect deploy(version) == 0 }
+    remove_tree("site/releases/2")
+    expect roll_back() == 0 and live_version() == "one"
+  })
+}
+
+test "a rollback says so if its target fails the checks" {
+  with_site(() => {
+    expect deploy("one") == 0 and deploy("two") == 0
+    fail_next("smoke")
+    expect roll_back() == 3 and live_version() == "one" and states() == [:proven, :rejected]
+  })
+}
+
+test "a rollback is refused while a deploy is running" {
+  with_site(() => {
+    expect deploy("one") == 0
+    next_check("smoke", Script { steps: [:sleep(30s)] })
+    process = start_command("site deploy build")
+    wait(10s)
+    expect run_command("site rollback").stderr == "flip: another run is changing this site\n"
+    expect process.wait_for_exit(1m) == 0 and states() == [:proven, :proven]
+  })
+}
