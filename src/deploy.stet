@@ -6,6 +6,8 @@ import ./checks { Verdict }
 import ./history { Number }
 import ./site { Site }
 
+const interrupted = "its deploy was interrupted"
+
 pub table Outcome | exit_code: u8 {
   done            | 0
   rejected        | 1  // The new release was rejected, and isn't live.
@@ -13,10 +15,10 @@ pub table Outcome | exit_code: u8 {
 }
 
 pub fn deploy(site: Site, build: Path) -> Outcome {
+  _ = recover(site)  // Even an unhealthy site gets the new release, which may be the cure.
   number = prepare(site, build)
   if site.run_checks(:before, number) is :failed(reason) {
-    say_rejected(number, reason)
-    site.record((edit history) => history.reject(number, reason))
+    reject(site, number, reason)
     return :rejected
   }
 
@@ -28,6 +30,14 @@ pub fn deploy(site: Site, build: Path) -> Outcome {
 }
 
 pub fn roll_back(site: Site) -> Outcome {
+  match site.snapshot().next_repair() {
+    // The operator has already judged an unfinished trial, so its checks aren't run.
+    none | some(:finish_trial(_)) => {}
+    some(:reject(_)) => _ = recover(site)
+    // This repair is the rollback. Another on top of it would reject a good release.
+    some(:go_back | :abandon_trial(_)) => return recover(site)
+  }
+
   snapshot = site.snapshot()
   live = snapshot.live else fail error.other("no release is live")
   if snapshot.rollback_target() is none {
@@ -36,6 +46,26 @@ pub fn roll_back(site: Site) -> Outcome {
 
   start_going_back(site, live, "rolled back")
   finish_going_back(site)
+}
+
+// Finishes or undoes whatever an earlier run left half done.
+pub fn recover(site: Site) -> Outcome {
+  var outcome = Outcome.done
+  while site.snapshot().next_repair() is some(repair) {
+    say("recovering: {repair}")
+    match repair {
+      :finish_trial(number) => outcome = finish_trial(site, number)
+      :abandon_trial(number) => start_going_back(site, number, interrupted)
+      :reject(number) => reject(site, number, interrupted)
+      :go_back => {
+        // If the link was lost, the history doesn't say this yet.
+        site.record((edit history) => history.start_going_back())
+        outcome = finish_going_back(site)
+      }
+    }
+  }
+
+  outcome
 }
 
 // The history gets the release before its folder appears, so a kill can't leave a folder in
@@ -76,6 +106,11 @@ fn judge(site: Site, number: Number) -> Verdict {
   }
 
   verdict
+}
+
+fn reject(site: Site, number: Number, reason: Str) {
+  say_rejected(number, reason)
+  site.record((edit history) => history.reject(number, reason))
 }
 
 // The rejection is saved before the link moves, so a kill can't leave the release as a rollback

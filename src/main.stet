@@ -10,8 +10,9 @@ data Options { site: cli.File, action: Action }
 
 type Action =
   | deploy(build: cli.File)  // copy a built folder to a new release, and flip to it
-  | rollback                 // reject the live release, and flip to the newest proven one
-  | status                   // show the live release, its rollback target and the history
+  | rollback  // reject the live release, and flip to the newest proven one
+  | recover  // finish or undo what a killed run left, as deploy and rollback do first
+  | status  // show the live release, its rollback target and the history
 
 Options is cli.Cli { site as "SITE", action as "COMMAND" }
 
@@ -19,8 +20,10 @@ fn run(path: Path, action: Action) -> Outcome {
   match action {
     :deploy(build) => deploy.deploy(Site.open(path), build.path())
     :rollback => deploy.roll_back(Site.open(path))
+    :recover => deploy.recover(Site.open(path))
     :status => {
-      io.write_stdout(status.describe(site.read_snapshot(path)))
+      is_busy = site.is_busy(path)
+      io.write_stdout(status.describe(site.read_snapshot(path), is_busy))
       :done
     }
   }

@@ -50,6 +50,14 @@ pub fn Site.open(path: Path) -> Site {
   Site { config, path, top, lock }
 }
 
+pub fn is_busy(path: Path) -> Bool {
+  _lock = io.Folder.open_to_read(path).lock(0s, shared: true) catch io.Error { reason: :busy, .. } {
+    return true
+  }
+
+  false
+}
+
 pub fn Site.snapshot(self) -> Snapshot { read_snapshot(@path) }
 
 // Every change to the history goes through here, and is durable when this returns.

@@ -31,3 +31,46 @@ pub fn Snapshot.rollback_target(self) -> Number? {
 pub fn Snapshot.way_back(self) -> Number? {
   if @live is some(live) and @history.state_of(live) == :proven { live } else { @rollback_target() }
 }
+
+// What has to be done next to make the history and the link agree.
+pub type Repair =
+  | finish_trial(Number)   // It's live, and its checks never finished.
+  | abandon_trial(Number)  // It was cleared to go live, but the link names another release.
+  | reject(Number)         // Its deploy was cut short, and there's nothing to undo.
+  | go_back
+
+pub Repair is Shown {
+  fn text(self) -> LogLine {
+    match self {
+      :finish_trial(number) => "release {number} is live, and its trial is unfinished"
+      :abandon_trial(number) | :reject(number) => "the deploy of release {number} is unfinished"
+      :go_back => "going back to a proven release is unfinished"
+    }
+  }
+}
+
+pub fn Snapshot.next_repair(self) -> Repair? {
+  // When there's nothing to repair, no release is undecided, and there's a link if there can be.
+  claim (result is none)
+    == (not @history.is_going_back
+      and (every release in @history.releases { release.state is :proven | :rejected })
+      and (@live is not none or @rollback_target() is none))
+  claim if result is some(:finish_trial(number)) {
+    @live == number and @history.state_of(number) == :tried
+  }
+
+  // A kill never costs a proven release its standing.
+  claim if result is some(:abandon_trial(number) | :reject(number)) {
+    @history.state_of(number) is some(:prepared | :tried)
+  }
+
+  if @history.is_going_back or (@live is none and @rollback_target() is not none) {
+    return :go_back
+  }
+
+  undecided = try @history.releases.first_where(release => release.state is :prepared | :tried)
+  number = undecided.number
+  if undecided.state == :prepared { return :reject(number) }
+  if @live == number { return :finish_trial(number) }
+  if @way_back() is none { :reject(number) } else { :abandon_trial(number) }
+}

@@ -38,3 +38,15 @@ test "a link that was moved to an older release leaves the newest proven one as 
 test "going back ends at the rollback target, however often it's repeated" {
   expect site_with([:proven, :proven, :rejected], each(3, 2)).way_back() == 2
 }
+
+test "the repair follows from where the link is" {
+  expect site_with([:proven, :tried], 2).next_repair() == :finish_trial(2)
+  expect site_with([:proven, :tried], 1).next_repair() == :abandon_trial(2)
+  expect site_with([:proven, :prepared], 1).next_repair() == :reject(2)
+  expect site_with([:tried], none).next_repair() == :reject(1)
+  expect site_with([:proven], none).next_repair() == :go_back
+}
+
+test "a link that was moved by hand is left alone" {
+  expect site_with([:proven, :proven, :rejected], each(1, 3)).next_repair() is none
+}

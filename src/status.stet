@@ -3,9 +3,15 @@ import printf
 import ./history { Number, Release }
 import ./snapshot { Snapshot }
 
-pub fn describe(site: Snapshot) -> Text {
+pub fn describe(site: Snapshot, is_busy: Bool) -> Text {
   var text = "live: {number_or_none(site.live)}\n"
   text.add("rollback target: {number_or_none(site.rollback_target())}\n")
+  if is_busy {
+    text.add("another run is changing this site\n")
+  } else if site.next_repair() is some(repair) {
+    text.add("needs recovery: {repair}\n")
+  }
+
   if not site.history.releases.is_empty() { text.add("\n") }
 
   width = "{site.history.releases.size}".size

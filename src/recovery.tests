@@ -1,0 +1,82 @@
+import exec { Script }
+import server/scenarios { kill, run_command, start_command, wait }
+import ./helpers {
+  build, checks_run, deploy, fail_next, live_version, next_check, remove_tree, roll_back, states,
+  with_site,
+}
+
+with scenarios
+
+fn kill_during(check: Str, command: Str) {
+  next_check(check, Script { steps: [:sleep(30s)] })
+  _ = start_command(command)
+  wait(10s)
+  expect run_command("site status").stdout.contains("another run is changing this site")
+  kill()
+  expect run_command("site status").stdout.contains("needs recovery")
+}
+
+fn kill_second_deploy_during(check: Str) {
+  expect deploy("one") == 0
+  build("two")
+  kill_during(check, "site deploy build")
+}
+
+fn recover() -> Int { run_command("site recover").exit_code }
+
+test "a trial that was killed is finished" {
+  with_site(() => {
+    kill_second_deploy_during("smoke")
+    expect live_version() == "two" and states() == [:proven, :tried]
+    expect recover() == 0 and live_version() == "two" and states() == [:proven, :proven]
+    expect checks_run().last_items(2) == ["smoke 2", "smoke 2"]
+  })
+}
+
+test "a trial that was killed goes back if its checks now fail" {
+  with_site(() => {
+    kill_second_deploy_during("smoke")
+    fail_next("smoke")
+    expect recover() == 1 and live_version() == "one" and states() == [:proven, :rejected]
+  })
+}
+
+test "a deploy that was killed before the flip is rejected" {
+  with_site(() => {
+    kill_second_deploy_during("unit")
+    expect recover() == 0 and live_version() == "one" and states() == [:proven, :rejected]
+  })
+}
+
+test "a deploy first finishes the last one's trial" {
+  with_site(() => {
+    kill_second_deploy_during("smoke")
+    expect deploy("three") == 0 and states() == [:proven, :proven, :proven]
+  })
+}
+
+test "a rollback ends a trial that was killed, without proving it" {
+  with_site(() => {
+    kill_second_deploy_during("smoke")
+    expect roll_back() == 0 and live_version() == "one" and states() == [:proven, :rejected]
+    expect checks_run().last_items(2) == ["smoke 2", "smoke 1"]
+  })
+}
+
+test "repeating a rollback that was killed doesn't go back twice" {
+  with_site(() => {
+    for version in ["one", "two", "three"] { expect deploy(version) == 0 }
+    kill_during("smoke", "site rollback")
+    expect roll_back() == 0 and live_version() == "two"
+    expect checks_run().last_items(2) == ["smoke 2", "smoke 2"]
+  })
+}
+
+test "a link that's gone, or has lost its folder, is put on the newest proven release" {
+  with_site(() => {
+    for version in ["one", "two"] { expect deploy(version) == 0 }
+    (removed, version) = each(("site/current", "two"), ("site/releases/2", "one"))
+    remove_tree(removed)
+    expect recover() == 0 and live_version() == version
+  })
+}
