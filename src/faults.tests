@@ -1,0 +1,77 @@
+// These tests try a kill, a power cut and a failing disk at each of a command's file operations.
+import exec { Script }
+import server/scenarios { check_concurrent, power_loss, run_command }
+import ./helpers {
+  build, deploy, live_version, names_in, read_through, states, version_in, with_site,
+}
+
+with scenarios
+
+// Returns the command's exit code, once the site has been checked and has recovered.
+fn run_with_faults(command: Str) -> Int {
+  exit_code = simulate(() => run_command(command)).exit_code
+  expect_whole()
+  expect run_command("site recover").exit_code is 0 | 1
+  recovered = (live_version(), states())
+  expect recovered.1.all(state => state is :proven | :rejected)
+
+  power_loss()
+  expect_whole()
+  expect (live_version(), states()) == recovered
+  exit_code
+}
+
+fn expect_whole() {
+  _ = live_version()
+  for name in names_in("site/releases") { _ = version_in("site/releases/{name}") }
+  expect read_through("site/current/public/uploads/cat.png") == "cat"
+}
+
+test "whatever fails in a deploy, the site ends on a whole, proven release" {
+  with_site(() => {
+    expect deploy("one") == 0
+    build("two")
+    exit_code = run_with_faults("site deploy build")
+    expect live_version() == if states() == [:proven, :proven] { "two" } else { "one" }
+    if exit_code == 0 { expect live_version() == "two" }
+    expect deploy("three") == 0 and live_version() == "three"
+  })
+}
+
+test "whatever fails in the deploy of a bad release, the site ends on the good one" {
+  with_site(() => {
+    expect deploy("one") == 0
+    build("bad")
+    Exec.register("/bin/sh", Script { code: 1 }, ["smoke"])
+    expect simulate(() => run_command("site deploy build")).exit_code != 0
+    expect_whole()
+    expect run_command("site recover").exit_code is 0 | 3
+    expect live_version() == "one" and states().count(state => state != :rejected) == 1
+  })
+}
+
+test "whatever fails in a rollback, the site goes back one release or none" {
+  with_site(() => {
+    for version in ["one", "two", "three"] { expect deploy(version) == 0 }
+    exit_code = run_with_faults("site rollback")
+    if exit_code != 0 and live_version() == "three" {
+      expect states() == [:proven, :proven, :proven]
+    } else {
+      expect live_version() == "two" and states() == [:proven, :proven, :rejected]
+    }
+  })
+}
+
+table Command | line: Str {
+  deploy      | "site deploy build"
+  rollback    | "site rollback"
+}
+
+test "two commands at once act as if one ran after the other" {
+  with_site(() => {
+    expect deploy("one") == 0 and deploy("two") == 0
+    check_concurrent(each(Command.all).line, each(Command.all).line, reads: ["site status"], busy: [
+      "another run",
+    ])
+  })
+}
