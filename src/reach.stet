@@ -1,0 +1,115 @@
+// Finds the folders that a site's shared paths depend on.
+//
+// A link anywhere in shared/ may lead into an old release, directly or by way of other links and
+// folders. Folders are known by device and inode, so it doesn't matter how a path is spelled.
+import file_details
+import file_trees
+import io
+import system
+
+// Linux follows no more links than this in one path, so a longer chain reaches nothing.
+const max_links = 40
+
+type Identity = (Int, Int)
+
+pub type Reach {
+  passed: Set<Identity> = Set(),  // Every folder that a shared path goes through or into.
+  searched: Set<Identity> = Set(),
+  has_whole_site: Bool = false,
+}
+
+// Fails if any part can't be read, since there may be a link in that part.
+pub fn Reach.find(site: Path) -> Reach {
+  top = io.real_path(site)
+  var reach = Reach {}, waiting = List<Text>()
+  if reach.follow("{top}/shared") is some(shared) { waiting.push(shared) }
+
+  while waiting.pop() is some(folder) {
+    // This saves searching the whole machine after a link to /.
+    if io.is_within(site, system.any_path(folder)) { return Reach { has_whole_site: true } }
+    for link in reach.search(folder) {
+      if reach.follow(link) is some(linked) { waiting.push(linked) }
+    }
+  }
+
+  reach
+}
+
+// Whether a shared path depends on this folder, or on one below it.
+pub fn Reach.touches(self, folder: Path) -> Bool {
+  var is_touched = @has_whole_site
+  file_trees.walk(folder, entry => {
+    // What can't be listed can't be removed either.
+    if entry.event is :failed(reason) and reason != :denied {
+      fail file_trees.error_at(entry, reason)
+    }
+
+    if identity_of_folder(entry) is some(identity) and @passed.has(identity) { is_touched = true }
+    if is_touched { :stop } else { :enter }
+  })
+
+  is_touched
+}
+
+// Notes the folders in a tree that hasn't been searched yet, and returns the paths of its links.
+fn Reach.search(edit self, folder: Str) -> List<Text> {
+  var links = List<Text>()
+  file_trees.walk(system.any_path(folder), entry => {
+    if entry.event is :failed(reason) { fail file_trees.error_at(entry, reason) }
+    if entry.event is :found(:link) {
+      links.push("{folder}/{system.decode_file_name(entry.relative_path)}")
+    }
+
+    if identity_of_folder(entry) is some(identity) {
+      if @searched.has(identity) { return :skip }
+      @searched.add(identity)
+      @passed.add(identity)
+    }
+
+    :enter
+  })
+
+  links
+}
+
+// Resolves an absolute path one name at a time, as the kernel does, and notes each folder on the
+// way. A real path wouldn't do, since it hides a release that only holds a link in the chain.
+// Returns where it ends, if that's a folder.
+fn Reach.follow(edit self, path: Str) -> Text? {
+  var folder = "", names = names_last_first(path), link_count = 0
+  while names.pop() is some(name) {
+    if name == ".." {
+      folder = folder.cut_last('/').0
+      continue
+    }
+
+    next = system.any_path("{folder}/{name}")
+    found = try io.stat_no_follow(next)
+    match found.kind {
+      :folder => {
+        @passed.add((found.device, found.inode))
+        folder.add("/{name}")
+      }
+      :link => {
+        link_count += 1
+        if link_count > max_links { return none }
+        target = system.decode_file_name(file_details.link_target(next))
+        if target.starts_with("/") { folder.clear() }
+        names.append(names_last_first(target))
+      }
+      else => return none
+    }
+  }
+
+  if folder.is_empty() { "/" } else { folder }
+}
+
+fn names_last_first(path: Str) -> List<Text> {
+  path.split('/').filter(name => name is not "" | ".").map(name => Text(name)).reversed()
+}
+
+fn identity_of_folder(entry: file_trees.WalkEntry) -> Identity? {
+  if entry.event is not :found(:folder) { return none }
+  found = try file_trees.metadata_of(entry)
+  (found.device, found.inode)
+}
