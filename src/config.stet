@@ -16,6 +16,7 @@ pub data Config {
   checks_before: List<Check> = [],
   checks_after: List<Check> = [],
   check_timeout_seconds: Positive? = none,
+  keep: Positive = 5,  // How many proven releases pruning leaves.
 } where not has_overlap(shared), "one shared path can't repeat another, or be inside it"
 
 pub Config is Json

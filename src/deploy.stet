@@ -4,6 +4,7 @@ import io
 import system
 import ./checks { Verdict }
 import ./history { Number }
+import ./progress { say }
 import ./site { Site }
 
 const interrupted = "its deploy was interrupted"
@@ -148,5 +149,3 @@ fn return_to_proven(site: Site) -> Outcome {
 fn say_rejected(number: Number, reason: Str) {
   say("rejecting release {number}: {system.unquoted_line(reason)}")
 }
-
-fn say(line: LogLine) { Log.line("flip: {line}") }

@@ -2,7 +2,8 @@
 import exec { Script }
 import server/scenarios { check_concurrent, power_loss, run_command }
 import ./helpers {
-  build, deploy, live_version, names_in, read_through, states, version_in, with_site,
+  build, deploy, live_version, make_link, set_keep, names_in, read_through, states, version_in,
+  with_site,
 }
 
 with scenarios
@@ -62,14 +63,28 @@ test "whatever fails in a rollback, the site goes back one release or none" {
   })
 }
 
+test "whatever fails in pruning, every release is whole or gone" {
+  with_site(() => {
+    for version in ["one", "two", "three", "four", "five"] { expect deploy(version) == 0 }
+    make_link("../releases/2/lib", "site/shared/old")
+    set_keep(1)
+    _ = run_with_faults("site prune")
+    expect run_command("site prune").exit_code == 0
+    expect names_in("site/releases") == ["2", "4", "5"]
+      and names_in("site/.flip") == ["history.json"]
+  })
+}
+
 table Command | line: Str {
   deploy      | "site deploy build"
   rollback    | "site rollback"
+  prune       | "site prune"
 }
 
 test "two commands at once act as if one ran after the other" {
   with_site(() => {
-    expect deploy("one") == 0 and deploy("two") == 0
+    for version in ["one", "two", "three"] { expect deploy(version) == 0 }
+    set_keep(1)
     check_concurrent(each(Command.all).line, each(Command.all).line, reads: ["site status"], busy: [
       "another run",
     ])

@@ -66,6 +66,7 @@ pub fn make_link(target: Str, at: Str) {
   main_host().run_function(() => {
     io.remove_tree(system.any_path(at))
     file_details.make_symlink(system.any_path(target), system.any_path(at))
+    io.sync_parent(system.any_path(at))
   })
 }
 
@@ -91,4 +92,8 @@ pub fn states() -> List<history.State> {
 
 pub fn remove_tree(path: Str) {
   main_host().run_function(() => io.remove_tree(system.any_path(path)))
+}
+
+pub fn set_keep(count: Int) {
+  write_file("site/flip.json", config.replace("\{", "\{\"keep\": {count},"))
 }

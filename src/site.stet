@@ -7,8 +7,10 @@
 //     .flip/history.json
 //     .flip/incoming/     the release that's being copied
 //     .flip/next          the link that's about to replace current
+//     .flip/trash/        releases that are being removed
 import error
 import file_details
+import file_trees
 import io
 import json
 import system
@@ -16,12 +18,14 @@ import ./checks { Phase, Verdict }
 import ./config { Config }
 import ./copying
 import ./history { History, Number }
+import ./reach { Reach }
 import ./shared_paths
 import ./snapshot { Snapshot }
 
 const link_name = "current"
 const history_file = ".flip/history.json"
 const incoming_folder = ".flip/incoming"
+const trash_folder = ".flip/trash"
 
 // This is long enough to outlast a `status`. A run doesn't queue behind another deploy, since the
 // site would no longer be as its operator last saw it.
@@ -110,6 +114,39 @@ pub fn Site.flip(self, number: Number) {
   @top.remove(".flip/next", durable: false)
   copying.make_link(@top.subfolder(".flip"), "next", release_folder(number))
   @top.rename(".flip/next", link_name)
+}
+
+pub fn Site.find_reach(self) -> Reach { Reach.find(@path) }
+
+pub fn Site.is_reached(self, reach: Reach, number: Number) -> Bool {
+  reach.touches("{@path}/releases/{number}")
+}
+
+// One rename makes the release disappear, so no folder in releases/ is ever partly removed.
+pub fn Site.discard(self, number: Number) {
+  make_folders_writable("{@path}/releases/{number}")
+  @top.make_folders(trash_folder)
+  @top.rename(release_folder(number), "{trash_folder}/{number}")
+}
+
+// This also removes what a killed run left. It removes links, and not what they lead to.
+pub fn Site.empty_trash(self) {
+  @top.remove_tree(incoming_folder)
+  @top.remove_tree(trash_folder)
+}
+
+// A check may have left read-only folders, as Go's module cache does, and those can't be emptied.
+// What belongs to another user is passed over here, and the removal reports it.
+fn make_folders_writable(release: Path) {
+  file_trees.walk_to_edit(release, entry => {
+    if entry.event is :found(:folder)
+        and file_trees.metadata_of(entry) is some(found)
+        and (found.mode & 0o700) != 0o700 {
+      _ = FileControl.chmod_in(entry.folder, entry.name, (found.mode & 0o7777) | 0o700)
+    }
+
+    :enter
+  })
 }
 
 // The link is read before the history, since a release is in the history before the link names it.

@@ -32,6 +32,29 @@ pub fn Snapshot.way_back(self) -> Number? {
   if @live is some(live) and @history.state_of(live) == :proven { live } else { @rollback_target() }
 }
 
+// Whether the history has no more use for this release's folder. The latest release is kept even if
+// it was rejected, so that the team can see what went wrong.
+pub fn Snapshot.is_surplus(self, number: Number, keep: Int) -> Bool {
+  claim if result { @live != number and @rollback_target() != number }
+
+  if not @on_disk.has(number) or @live == number or @rollback_target() == number { return false }
+  match @history.state_of(number) {
+    some(:proven) => @newer_proven_count(number) >= keep
+    some(:rejected) => number < @history.releases.size
+    some(:prepared | :tried) | none => false
+  }
+}
+
+pub fn Snapshot.surplus(self, keep: Int) -> List<Number> {
+  @history.releases.map(release => release.number).filter(number => @is_surplus(number, keep))
+}
+
+fn Snapshot.newer_proven_count(self, number: Number) -> Size {
+  @history.releases.count(
+    release => release.number > number and release.state == :proven and @on_disk.has(release.number)
+  )
+}
+
 // What has to be done next to make the history and the link agree.
 pub type Repair =
   | finish_trial(Number)   // It's live, and its checks never finished.

@@ -50,3 +50,13 @@ test "the repair follows from where the link is" {
 test "a link that was moved by hand is left alone" {
   expect site_with([:proven, :proven, :rejected], each(1, 3)).next_repair() is none
 }
+
+test "only proven releases count toward those that are kept" {
+  site = site_with([:proven, :proven, :rejected, :proven, :proven, :rejected, :rejected], 5)
+  expect site.surplus(3) == [1, 3, 6]
+  expect site.surplus(1) == [1, 2, 3, 6]
+}
+
+test "a live release is kept even if it's old or rejected" {
+  expect site_with([:proven, :rejected, :proven, :proven], 2).surplus(1) == [1, 3]
+}

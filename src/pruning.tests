@@ -1,0 +1,85 @@
+import file_details
+import server/scenarios { main_host, run_command, write_file }
+import ./helpers {
+  deploy, fail_next, live_version, make_link, names_in, read_through, roll_back, set_keep,
+  with_site,
+}
+
+with scenarios
+
+fn deploy_many(count: Int) {
+  for version in 1..=count { expect deploy("{version}") == 0 }
+}
+
+test "a deploy leaves the newest five proven releases, and the uploads" {
+  with_site(() => {
+    deploy_many(7)
+    expect names_in("site/releases") == ["3", "4", "5", "6", "7"]
+    expect read_through("site/current/public/uploads/cat.png") == "cat"
+    expect run_command("site status").stdout.count("[removed]") == 2
+  })
+}
+
+test "a run of failed deploys doesn't push out the live release or its rollback target" {
+  with_site(() => {
+    set_keep(1)
+    deploy_many(3)
+    for _ in 0..3 {
+      fail_next("smoke")
+      expect deploy("bad") == 1
+    }
+
+    expect run_command("site prune").exit_code == 0
+    expect names_in("site/releases") == ["2", "3", "6"]
+    expect roll_back() == 0 and live_version() == "2"
+  })
+}
+
+test "a release stays while a shared path reaches it" {
+  with_site(() => {
+    set_keep(1)
+    deploy_many(1)
+    make_link("../../../releases/1/app", "site/shared/public/uploads/first")
+    deploy_many(3)
+    expect names_in("site/releases") == ["1", "3", "4"]
+    expect read_through("site/current/public/uploads/first") == "1"
+
+    make_link("cat.png", "site/shared/public/uploads/first")
+    expect run_command("site prune").exit_code == 0 and names_in("site/releases") == ["3", "4"]
+  })
+}
+
+test "nothing is pruned if part of shared/ can't be searched, but a deploy still succeeds" {
+  with_site(() => {
+    set_keep(1)
+    write_file("site/shared/private/key", "")
+    main_host().run_function(() => file_details.chmod("site/shared/private", 0))
+    deploy_many(3)
+    expect run_command("site prune").exit_code == 2 and names_in("site/releases").size == 3
+  })
+}
+
+test "a read-only release is pruned, and a folder that isn't a release is left" {
+  with_site(() => {
+    set_keep(1)
+    deploy_many(1)
+    write_file("site/releases/backup/app", "")
+    main_host().run_function(() => {
+      file_details.chmod("site/releases/1/lib", 0o555)
+      file_details.chmod("site/releases/1", 0o555)
+    })
+
+    deploy_many(2)
+    expect names_in("site/releases") == ["2", "3", "backup"]
+    expect names_in("site/.flip") == ["history.json"]
+  })
+}
+
+test "a release that can't be pruned doesn't hold up the others" {
+  with_site(() => {
+    deploy_many(4)
+    set_keep(1)
+    write_file("site/.flip/trash/1/in_the_way", "")
+    expect run_command("site prune").exit_code == 2 and names_in("site/releases") == ["1", "3", "4"]
+  })
+}
