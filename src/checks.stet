@@ -11,9 +11,11 @@ pub type Verdict = passed | failed(reason: Text)
 
 // Runs the phase's checks in order, in the release's folder, and stops at the first that fails.
 pub fn run(site: Path, config: Config, phase: Phase, number: Number) -> Verdict {
-  // A check that wasn't seen to exit with 0 has failed.
+  // A phase passes only if each of its checks was run, and was seen to exit with 0.
   claim if succeeds and result is :passed {
-    every run_line(_, _, _) returned status { status is :exited(0) }
+    every line in if phase == :before { config.checks_before } else { config.checks_after } {
+      run_line(line: line) returned :exited(0)
+    }
   }
 
   folder: Path = "{site}/releases/{number}"

@@ -1,11 +1,56 @@
 // flip SITE COMMAND
 import cli
 import io
+import ./checks { Phase }
 import ./deploy { Outcome }
+import ./history { History }
 import ./progress { say }
 import ./prune
 import ./site { Site }
 import ./status
+
+// A release is tried, and then proven, only when its own checks for that step have just passed.
+claim before History.mark_tried(_, number) { has_just_passed(:before, number) }
+claim before History.mark_proven(_, number) { has_just_passed(:after, number) }
+
+// The link only moves to a release that has just been cleared for its trial, or to the rollback
+// target.
+claim before Site.flip(_, number) {
+  has_just_passed(:before, number)
+    or (last Site.snapshot returned seen
+      and seen.history.state_of(number) == :proven
+      and (seen.live == number or seen.rollback_target() == number))
+}
+
+// Pruning spares the live release, its rollback target and what a shared path reaches.
+claim before Site.discard(_, number) {
+  last Site.snapshot returned seen and seen.live != number and seen.rollback_target() != number
+}
+
+claim before Site.discard(_, number) {
+  last Site.is_reached(_, _, asked) returned false and asked == number
+}
+
+// Nothing changes a file except through a Site, which holds the lock.
+claim never uses files except [
+  files.read,
+  site.is_busy,
+  Site.open,
+  Site.record,
+  Site.stage,
+  Site.install,
+  Site.run_checks,
+  Site.sync_release,
+  Site.flip,
+  Site.discard,
+  Site.empty_trash,
+]
+
+spec fn has_just_passed(phase: Phase, number: Int) -> Bool {
+  last Site.run_checks(_, checked_phase, checked) returned :passed
+    and checked_phase == phase
+    and checked == number
+}
 
 // Deploys to a site by flipping its link `current` between release folders.
 data Options { site: cli.File, action: Action }

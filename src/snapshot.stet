@@ -29,6 +29,8 @@ pub fn Snapshot.rollback_target(self) -> Number? {
 // Returns where going back ends. A link that's on a proven release has arrived, so repeating this
 // after a kill doesn't go back any further.
 pub fn Snapshot.way_back(self) -> Number? {
+  claim if result is some(target) { @history.state_of(target) == :proven }
+
   if @live is some(live) and @history.state_of(live) == :proven { live } else { @rollback_target() }
 }
 
