@@ -1,0 +1,23 @@
+#!/bin/sh
+# Deploys and prunes a build of 20,000 files and 100 MB, on a site with 50,000 uploads and a history
+# of 10,000 releases.
+set -eu
+
+mkdir -p build site/.flip site/shared/uploads
+for package in $(seq 200); do
+  mkdir "build/$package"
+  (cd "build/$package" && seq 100 | split -l 1)
+done
+head -c 100000000 /dev/urandom > build/bundle
+(cd site/shared/uploads && seq 50000 | xargs touch)
+
+echo '{"shared": ["uploads"], "keep": 1}' > site/flip.json
+entry='{"number": &, "state": "proven", "source": "old", "prepared_at": "2027-01-01T00:00:00Z"}'
+echo "{\"releases\": [$(seq 10000 | sed "s/.*/$entry/" | paste -sd,)]}" > site/.flip/history.json
+
+for _ in 1 2 3; do "$PROGRAM" site deploy build 2> log; done
+[ "$(ls site/releases | xargs)" = '10002 10003' ]
+diff -r -x uploads build site/current/
+[ "$(ls site/current/uploads/ | wc -l)" = 50000 ]
+"$PROGRAM" site rollback 2> log
+[ "$(readlink site/current)" = releases/10002 ]
