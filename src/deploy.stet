@@ -103,7 +103,7 @@ fn finish_trial(site: Site, number: Number) -> Outcome {
 fn judge(site: Site, number: Number) -> Verdict {
   verdict = site.run_checks(:after, number)
   if verdict is :passed and site.snapshot().live != number {
-    return :failed("the link was moved during its checks")
+    return :failed("it stopped being live during its checks")
   }
 
   verdict
