@@ -19,3 +19,27 @@
 5. Pruning never removes the live release, its rollback target, or anything that's reached through
    a shared path.
 6. Two runs never change a site at the same time.
+
+## Other rules
+- A second run waits a second for the site, and then gives up with 2. It doesn't queue.
+- Ctrl-C and SIGTERM count as kills. The running check is ended, and the next run recovers.
+- A deploy that was killed before its flip is rejected, and isn't resumed.
+- A `rollback` after a killed trial rejects that release without running its checks. If the site was
+  already going back, `rollback` only finishes that.
+- A proven release that fails `checks_after` when the site goes back to it stays proven and live, so
+  that an outage elsewhere can't get every release rejected.
+- A check that can't be started has failed. What a check leaves running when it exits keeps running.
+- If a failed trial's rejection can't be saved, as on a full disk, the link still goes back. A
+  `rollback` that can't save its rejection doesn't move the link.
+- If `current` is missing, or its folder is, recovery points it at the newest proven release.
+- If `current` names anything but a release in the history, or the history is damaged, every command
+  is refused. An existing site that another tool laid out isn't adopted.
+- A folder in `releases/` that the history doesn't have is never replaced or pruned.
+- Nothing is pruned while any folder that `shared/` leads to can't be read. A deploy then warns, and
+  still exits with 0. A link that's made in `shared/` during a prune may be missed.
+- A release keeps the build's links as they're written, its files' times, and its permissions,
+  except that set-id and sticky bits are dropped and the owner gets every right to a folder. Its top
+  folder follows the umask. A pipe, a socket or a device in the build stops the deploy.
+- A release counts as complete while its folder exists. Edits that others make in it aren't noticed.
+- To bring back a rejected release, deploy its folder. It gets a new number and a new trial.
+- `.flip/` belongs to the program, which removes its leftovers there without looking for links.
