@@ -76,7 +76,7 @@ fn prepare(site: Site, build: Path) -> Number {
   site.stage(build, number)
   source = io.real_path(build)
   now = Clock.now()
-  site.record((edit history) => history.add_prepared(source, now))
+  site.record((edit history) => history.add_prepared(number, source, now))
   site.install(number)
   say("prepared release {number}")
   number

@@ -34,6 +34,13 @@ pub type History {
 
 pub History is Json { is_saved = true }
 
+// The history isn't as this run left it, as when someone restores the file from a backup.
+pub data Replaced { number: Number }
+
+pub Replaced is Shown {
+  fn text(self) -> LogLine { "something else changed the history of release {@number}" }
+}
+
 table may_become(from: State, to: State) -> Bool {
   :prepared | :tried    => true
   :tried    | :proven   => true
@@ -48,33 +55,36 @@ pub fn History.state_of(self, number: Number) -> State? { @releases.get(number -
 
 pub fn History.next_number(self) -> Number { @releases.size + 1 }
 
-// Adds the release that has the next number.
-pub fn History.add_prepared(edit self, source: Str, now: Moment) {
-  claim @releases.size == (old @releases).size + 1 and @state_of(@releases.size) == :prepared
+pub fn History.add_prepared(edit self, number: Number, source: Str, now: Moment) {
+  claim succeeds == (number == (old @releases).size + 1)
+  claim if succeeds { @releases.size == number and @state_of(number) == :prepared }
 
-  @releases.push(Release { number: @next_number(), state: :prepared, source, prepared_at: now })
+  if number != @next_number() { fail Replaced { number } }
+  @releases.push(Release { number, state: :prepared, source, prepared_at: now })
 }
 
 pub fn History.mark_tried(edit self, number: Number) {
-  require @state_of(number) == :prepared
-  claim @state_of(number) == :tried
+  claim succeeds == ((old self).state_of(number) == :prepared)
+  claim if succeeds { @state_of(number) == :tried }
 
+  if @state_of(number) != :prepared { fail Replaced { number } }
   @releases[number - 1].state = :tried
 }
 
 pub fn History.mark_proven(edit self, number: Number) {
-  require @state_of(number) == :tried
-  claim @state_of(number) == :proven
+  claim succeeds == ((old self).state_of(number) == :tried)
+  claim if succeeds { @state_of(number) == :proven }
 
+  if @state_of(number) != :tried { fail Replaced { number } }
   @releases[number - 1].state = :proven
 }
 
 // A release that's already rejected keeps its first reason.
 pub fn History.reject(edit self, number: Number, reason: Str) {
-  require number <= @releases.size
-  claim @state_of(number) == :rejected
+  claim succeeds == (number <= (old @releases).size)
+  claim if succeeds { @state_of(number) == :rejected }
 
-  edit release = @releases[number - 1]
+  edit release = @releases.get(number - 1) else fail Replaced { number }
   if release.state == :rejected { return }
   release.state = :rejected
   release.rejection = reason

@@ -1,6 +1,9 @@
 fn two_prepared() -> History {
   var history = History.new()
-  for source in ["one", "two"] { history.add_prepared(source, Moment.epoch()) }
+  for source in ["one", "two"] {
+    history.add_prepared(history.next_number(), source, Moment.epoch())
+  }
+
   history
 }
 

@@ -17,7 +17,7 @@ import system
 import ./checks { Phase, Verdict }
 import ./config { Config }
 import ./copying
-import ./history { History, Number }
+import ./history { History, Number, Replaced }
 import ./reach { Reach }
 import ./shared_paths
 import ./snapshot { Snapshot }
@@ -65,7 +65,7 @@ pub fn is_busy(path: Path) -> Bool {
 pub fn Site.snapshot(self) -> Snapshot { read_snapshot(@path) }
 
 // Every change to the history goes through here, and is durable when this returns.
-pub fn Site.record(self, change: fn(edit History)) {
+pub fn Site.record(self, change: fn(edit History) fails Replaced) {
   var history = read_history(@top)
   change(edit history)
   @top.save(history_file, json.pretty(json.encode(history)) + "\n")

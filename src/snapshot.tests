@@ -5,7 +5,7 @@ fn site_with(states: [State], live: Number?) -> Snapshot {
   var history = History.new(), on_disk = Set<Int>()
   for state in states {
     number = history.next_number()
-    history.add_prepared("build", Moment.epoch())
+    history.add_prepared(number, "build", Moment.epoch())
     on_disk.add(number)
     if state is :tried | :proven { history.mark_tried(number) }
     if state is :proven { history.mark_proven(number) }

@@ -1,6 +1,6 @@
 import exec { Script }
 import server/scenarios {
-  CommandResult, main_host, run_command, set_disk_fault, start_command, wait,
+  CommandResult, main_host, run_command, set_disk_fault, start_command, wait, write_file,
 }
 import ./helpers {
   build, checks_run, deploy, fail_next, live_version, make_link, next_check, read_through, states,
@@ -88,5 +88,19 @@ test "a bad release doesn't stay live because the disk is full" {
     expect live_version() == "two"
     main_host().edit_disk(disk => disk.free_bytes = 0)
     expect process.wait_for_exit(1m) == 2 and live_version() == "one"
+  })
+}
+
+test "a history that's replaced during a deploy stops it before the flip" {
+  with_site(() => {
+    expect deploy("one") == 0
+    backup = read_through("site/.flip/history.json") else panic("it was saved")
+    build("two")
+    next_check("unit", Script { code: each(0, 1), steps: [:sleep(30s)] })
+    process = start_command("site deploy build")
+    wait(10s)
+    write_file("site/.flip/history.json", each(backup, `{"releases":[],"is_going_back":false}`))
+    expect process.wait_for_exit(1m) == 2 and live_version() == "one"
+    expect process.stderr().contains("something else changed the history of release 2")
   })
 }
