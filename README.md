@@ -65,11 +65,11 @@ Proved, for any history and any results from the disk and the checks:
 - Pruning never discards the live release or its rollback target, as read just beforehand, or a
   release that the search of `shared/` reported.
 
-Only tested: reading the link, the folders and the history; the search of `shared/`; copying and
-removing files; running the shell; that the repairs do their job; and that runs exclude each other.
-That the link always names a complete release is tested on a simulated disk, with a kill, a power
-cut or a disk error at each file operation, and by killing the real program. The search also
-compares folders by inode, to notice a bind mount, but no test makes one.
+Only tested: reading the link, the folders and the history; the search of `shared/`; the file
+operations that copy, flip and remove; running the shell; that the repairs do their job; and that
+runs exclude each other. That the link always names a complete release is tested on a simulated
+disk, with a kill, a power cut or a disk error at each file operation, and by killing the real
+program. The search compares folders by inode, to notice a bind mount, but no test makes one.
 
 Checked at run time: the settings, the numbering in a saved history, and that a release is in the
 right state for each change to it.

@@ -64,6 +64,7 @@ test "whatever fails in a rollback, the site goes back one release or none" {
 }
 
 test "whatever fails in pruning, every release is whole or gone" {
+  set_time_limit(120s)
   with_site(() => {
     for version in ["one", "two", "three", "four", "five"] { expect deploy(version) == 0 }
     make_link("../releases/2/lib", "site/shared/old")
