@@ -51,7 +51,14 @@ table may_become(from: State, to: State) -> Bool {
 
 pub fn History.new() -> History { History {} }
 
-pub fn History.state_of(self, number: Number) -> State? { @releases.get(number - 1)?.state }
+pub fn History.state_of(self, number: Number) -> State? {
+  claim (result is none) == (number > @releases.size)
+  claim every release in @releases {
+    if release.number == number { result == release.state }
+  }
+
+  @releases.get(number - 1)?.state
+}
 
 pub fn History.next_number(self) -> Number { @releases.size + 1 }
 
