@@ -1,9 +1,10 @@
 // These tests try a kill, a power cut and a failing disk at each of a command's file operations.
 import exec { Script }
-import server/scenarios { check_concurrent, power_loss, run_command }
+import io
+import server/scenarios { check_concurrent, main_host, power_loss, run_command }
 import ./helpers {
   build, deploy, live_version, make_link, set_keep, names_in, read_through, states, version_in,
-  with_site,
+  start_until_check, with_site,
 }
 
 with scenarios
@@ -89,5 +90,30 @@ test "two commands at once act as if one ran after the other" {
     check_concurrent(each(Command.all).line, each(Command.all).line, reads: ["site status"], busy: [
       "another run",
     ])
+  })
+}
+
+test "what the checks wrote in a release survives a power cut" {
+  with_site(() => {
+    build("one")
+    process = start_until_check("unit", "site deploy build")
+    main_host().run_function(() => {
+      io.save("site/releases/1/lib/compiled", "by a check", durable: false)
+    })
+
+    expect process.wait_for_exit(1m) == 0
+    main_host().edit_disk(disk => disk.restart(each(0..10)))
+    expect read_through("site/current/lib/compiled") == "by a check"
+  })
+}
+
+test "whatever fails in the first deploy, there's no link or a whole release" {
+  with_site(() => {
+    build("one")
+    exit_code = simulate(() => run_command("site deploy build")).exit_code
+    has_link = names_in("site").has("current")
+    if has_link { expect_whole() } else { expect exit_code != 0 }
+    expect run_command("site recover").exit_code is 0 | 3
+    expect deploy("two") == 0 and live_version() == "two"
   })
 }

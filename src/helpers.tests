@@ -4,7 +4,9 @@ import file_details
 import io
 import json
 import system
-import server/scenarios { main_host, read_file, run_command, write_file }
+import server/scenarios {
+  HostProcess, main_host, read_file, run_command, start_command, wait, write_file,
+}
 import ./history
 import ./main
 
@@ -74,6 +76,14 @@ pub fn make_link(target: Str, at: Str) {
 pub fn next_check(line: Str, script: Script) { Exec.register_once("/bin/sh", script, [line]) }
 
 pub fn fail_next(line: Str) { next_check(line, Script { code: 1 }) }
+
+// Returns while the command is in the middle of this check, which then passes.
+pub fn start_until_check(line: Str, command: Str) -> HostProcess {
+  next_check(line, Script { steps: [:sleep(30s)] })
+  process = start_command(command)
+  wait(10s)
+  process
+}
 
 // Returns each check that has run, with the release that it ran for, as in "smoke 2".
 pub fn checks_run() -> List<Text> {

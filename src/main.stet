@@ -13,6 +13,11 @@ import ./status
 claim before History.mark_tried(_, number) { has_just_passed(:before, number) }
 claim before History.mark_proven(_, number) { has_just_passed(:after, number) }
 
+// A release is synced after its checks, and before it's cleared to go live.
+claim before History.mark_tried(_, number) {
+  after Site.run_checks(_, _, _) returned _ { Site.sync_release(number: number) returned _ }
+}
+
 // The link only moves to a release that has just been cleared for its trial, or to the rollback
 // target.
 claim before Site.flip(_, number) {

@@ -110,10 +110,23 @@ pub fn Site.run_checks(self, phase: Phase, number: Number) -> Verdict {
 }
 
 // Makes what the checks wrote in a release durable, since it may not run without that.
-pub fn Site.sync_release(self, number: Number) { @top.sync_tree(release_folder(number)) }
+pub fn Site.sync_release(self, number: Number) {
+  claim if succeeds { io.Folder.sync_tree(path: "releases/{number}") returned _ }
+
+  @top.sync_tree(release_folder(number))
+}
 
 // One rename replaces the link, so there's no moment without one.
 pub fn Site.flip(self, number: Number) {
+  // The new link names this release, whose folder has just been found.
+  claim before io.Folder.rename(_, _, _, _, _) {
+    io.Folder.subfolder(path: "releases/{number}") returned _
+      and last copying.make_link(_, _, target) returned _
+      and target == "releases/{number}".bytes
+  }
+
+  claim if succeeds { io.Folder.rename(to: "current", durable: true) returned _ }
+
   _ = @top.subfolder(release_folder(number))  // This fails if the folder has gone.
   @top.remove(".flip/next", durable: false)
   copying.make_link(@top.subfolder(".flip"), "next", release_folder(number))
