@@ -26,6 +26,11 @@ pub fn copy_build(build: io.Folder, to: io.Folder) {
 }
 
 fn copy_file(build: io.Folder, to: io.Folder, name: Str, found: Metadata) {
+  // A set-id file would give whoever ran it the rights of the user who deployed it.
+  claim before file_details.set_metadata(_, _, mode, _, _, _, _) {
+    mode is some(bits) and 0 <= bits <= 0o777
+  }
+
   original = build.open(name)
   duplicate = to.create_new(name, replacing: none, mode: 0o600)
   original.fail_if_changed(() => original.read_with(piece => duplicate.add(piece)))
