@@ -18,6 +18,16 @@ pub fn run(site: Path, config: Config, phase: Phase, number: Number) -> Verdict 
     }
   }
 
+  // No release is failed without a check that failed.
+  claim if succeeds and result is :failed(_) {
+    last run_line returned status and status is not :exited(0)
+  }
+
+  // Every check runs in this release's folder.
+  claim before run_line(_, options, _) {
+    options.folder is some(started_in) and identical(started_in, promised_folder(site, number))
+  }
+
   folder: Path = "{site}/releases/{number}"
   options = exec.Start {
     folder: folder.any_links(),
@@ -48,6 +58,16 @@ pub fn run(site: Path, config: Config, phase: Phase, number: Number) -> Verdict 
 }
 
 fn run_line(line: Str, options: exec.Start, timeout: Duration) -> exec.ExitStatus {
+  claim before exec.run(command, started_with, _, _, _, _) {
+    identical(started_with, options)
+      and identical(command, exec.any_program("/bin/sh", ["-c", "--", line]))
+  }
+
+  claim if result is :exited(0) {
+    (any exec.run(_, _, _, _, _, _) returned ran { ran.status is :exited(0) })
+      or (any exec.run(_, _, _, _, _, _) failed e { e.result.status is :exited(0) })
+  }
+
   (exec.run(exec.any_program("/bin/sh", ["-c", "--", line]), options, timeout) catch e {
     e.result
   }).status
@@ -61,4 +81,10 @@ fn describe(status: exec.ExitStatus) -> Text {
     :failed(reason) => "couldn't be run ({reason})"
     :not_runnable | :needs_terminal | :too_large | :canceled => "couldn't be run ({status})"
   }
+}
+
+// Only the claim on `run` uses this. It would be a spec function, but those can't spell a Path.
+fn promised_folder(site: Path, number: Number) -> Path {
+  folder: Path = "{site}/releases/{number}"
+  folder.any_links()
 }

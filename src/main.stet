@@ -13,6 +13,20 @@ import ./status
 claim before History.mark_tried(_, number) { has_just_passed(:before, number) }
 claim before History.mark_proven(_, number) { has_just_passed(:after, number) }
 
+// The checks after the flip start with the link on their release.
+claim before Site.run_checks(_, phase, number) {
+  if phase == :after {
+    (last Site.flip(_, flipped) returned _ and flipped == number) or is_seen_live(number)
+  }
+}
+
+// A release is proven only if no flip followed its checks, and the link still named it after them.
+claim before History.mark_proven(_, number) {
+  is_seen_live(number)
+    and (after Site.flip(_, _) returned _ { Site.run_checks returned _ })
+    and (after Site.run_checks(_, _, _) returned _ { Site.snapshot returned _ })
+}
+
 // A release is synced after its checks, and before it's cleared to go live.
 claim before History.mark_tried(_, number) {
   after Site.run_checks(_, _, _) returned _ { Site.sync_release(number: number) returned _ }
@@ -55,6 +69,12 @@ spec fn has_just_passed(phase: Phase, number: Int) -> Bool {
   last Site.run_checks(_, checked_phase, checked) returned :passed
     and checked_phase == phase
     and checked == number
+}
+
+spec fn is_seen_live(number: Int) -> Bool {
+  last Site.snapshot returned seen
+    and seen.live == number
+    and after Site.flip(_, _) returned _ { Site.snapshot returned _ }
 }
 
 // Deploys to a site by flipping its link `current` between release folders.

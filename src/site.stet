@@ -103,7 +103,7 @@ pub fn Site.install(self, number: Number) {
 
 pub fn Site.run_checks(self, phase: Phase, number: Number) -> Verdict {
   claim if succeeds and result is :passed {
-    checks.run(config: @config, phase: phase, number: number) returned :passed
+    checks.run(site: @path, config: @config, phase: phase, number: number) returned :passed
   }
 
   checks.run(@path, @config, phase, number)

@@ -3,8 +3,8 @@ import server/scenarios {
   CommandResult, main_host, run_command, set_disk_fault, start_command, wait, write_file,
 }
 import ./helpers {
-  build, checks_run, deploy, fail_next, live_version, make_link, next_check, read_through, states,
-  with_site,
+  build, checks_run, deploy, fail_next, live_version, make_link, next_check, read_through,
+  remove_tree, start_until_check, states, with_site,
 }
 
 with scenarios
@@ -102,5 +102,36 @@ test "a history that's replaced during a deploy stops it before the flip" {
     write_file("site/.flip/history.json", each(backup, `{"releases":[],"is_going_back":false}`))
     expect process.wait_for_exit(1m) == 2 and live_version() == "one"
     expect process.stderr().contains("something else changed the history of release 2")
+  })
+}
+
+test "each check runs in the folder of the release that it's about, even after going back" {
+  with_site(() => {
+    expect deploy("one") == 0
+    fail_next("smoke")
+    expect deploy("two") == 1
+    expect checks_run().last_items(4) == ["lint 2", "unit 2", "smoke 2", "smoke 1"]
+    folders = Exec.start_settings.filter_map(start => start.folder?.display())
+    expect folders == [1, 1, 1, 2, 2, 2, 1].map(number => "site/releases/{number}")
+  })
+}
+
+test "a release isn't proven if its link or its folder goes during its checks" {
+  with_site(() => {
+    expect deploy("one") == 0
+    build("two")
+    process = start_until_check("smoke", "site deploy build")
+    remove_tree(each("site/current", "site/releases/2"))
+    expect process.wait_for_exit(1m) == 1 and states() == [:proven, :rejected]
+    expect live_version() == "one"
+  })
+}
+
+test "a check has no time limit unless one is set" {
+  with_site(() => {
+    write_file("site/flip.json", `{"checks_after": ["smoke"]}`)
+    next_check("smoke", Script { steps: [:sleep(2h)] })
+    build("one")
+    expect start_command("site deploy build").wait_for_exit(3h) == 0 and states() == [:proven]
   })
 }
