@@ -65,6 +65,7 @@ pub fn History.next_number(self) -> Number { @releases.size + 1 }
 pub fn History.add_prepared(edit self, number: Number, source: Str, now: Moment) {
   claim succeeds == (number == (old @releases).size + 1)
   claim if succeeds { @releases.size == number and @state_of(number) == :prepared }
+  claim changes_only(number, old self, self)
 
   if number != @next_number() { fail Replaced { number } }
   @releases.push(Release { number, state: :prepared, source, prepared_at: now })
@@ -73,6 +74,7 @@ pub fn History.add_prepared(edit self, number: Number, source: Str, now: Moment)
 pub fn History.mark_tried(edit self, number: Number) {
   claim succeeds == ((old self).state_of(number) == :prepared)
   claim if succeeds { @state_of(number) == :tried }
+  claim changes_only(number, old self, self)
 
   if @state_of(number) != :prepared { fail Replaced { number } }
   @releases[number - 1].state = :tried
@@ -81,6 +83,7 @@ pub fn History.mark_tried(edit self, number: Number) {
 pub fn History.mark_proven(edit self, number: Number) {
   claim succeeds == ((old self).state_of(number) == :tried)
   claim if succeeds { @state_of(number) == :proven }
+  claim changes_only(number, old self, self)
 
   if @state_of(number) != :tried { fail Replaced { number } }
   @releases[number - 1].state = :proven
@@ -90,6 +93,7 @@ pub fn History.mark_proven(edit self, number: Number) {
 pub fn History.reject(edit self, number: Number, reason: Str) {
   claim succeeds == (number <= (old @releases).size)
   claim if succeeds { @state_of(number) == :rejected }
+  claim changes_only(number, old self, self)
 
   edit release = @releases.get(number - 1) else fail Replaced { number }
   if release.state == :rejected { return }
@@ -97,6 +101,23 @@ pub fn History.reject(edit self, number: Number, reason: Str) {
   release.rejection = reason
 }
 
-pub fn History.start_going_back(edit self) { @is_going_back = true }
+pub fn History.start_going_back(edit self) {
+  claim @is_going_back and @releases == old @releases
 
-pub fn History.finish_going_back(edit self) { @is_going_back = false }
+  @is_going_back = true
+}
+
+pub fn History.finish_going_back(edit self) {
+  claim not @is_going_back and @releases == old @releases
+
+  @is_going_back = false
+}
+
+// A verdict on one release says nothing about another.
+spec fn changes_only(number: Int, was: History, now: History) -> Bool {
+  now.is_going_back == was.is_going_back
+    and now.releases.size <= max(was.releases.size, number)
+    and every index, release in was.releases {
+      index + 1 == number or now.releases.get(index) == release
+    }
+}

@@ -1,6 +1,7 @@
 // flip SITE COMMAND
 import cli
 import io
+import json
 import ./checks { Phase }
 import ./deploy { Outcome }
 import ./history { History }
@@ -39,6 +40,33 @@ claim before Site.flip(_, number) {
     or (last Site.snapshot returned seen
       and seen.history.state_of(number) == :proven
       and (seen.live == number or seen.rollback_target() == number))
+}
+
+// A history that's saved has every release and every rejection of the one that was just read.
+claim before json.encode<History>(now) {
+  last site.read_history returned was
+    and now.releases.size >= was.releases.size
+    and every index, release in was.releases {
+      if release.state == :rejected { now.releases[index].state == :rejected }
+    }
+}
+
+// Only `mark_proven` makes a release proven, so its rules above can't be bypassed.
+claim before json.encode<History>(now) {
+  last site.read_history returned was and every release in now.releases {
+    if release.state == :proven and was.state_of(release.number) != :proven {
+      last History.mark_proven(_, marked) returned _ and marked == release.number
+    }
+  }
+}
+
+// Only `mark_tried` makes a release tried.
+claim before json.encode<History>(now) {
+  last site.read_history returned was and every release in now.releases {
+    if release.state == :tried and was.state_of(release.number) != :tried {
+      last History.mark_tried(_, marked) returned _ and marked == release.number
+    }
+  }
 }
 
 // Pruning spares the live release, its rollback target and what a shared path reaches.

@@ -1,6 +1,7 @@
 // These tests run the real main on a simulated machine.
+import file_details
 import server/scenarios { CommandResult, main_host, run_command, write_file }
-import ./helpers { make_link }
+import ./helpers { make_link, read_through }
 
 with scenarios
 
@@ -49,5 +50,23 @@ test "a damaged history isn't taken for an empty one" {
     write_file("site/.flip/history.json", two_releases.first_bytes(40))
     result = run_command("site status")
     expect result.exit_code == 2 and result.stderr.contains(`history.json" is damaged`)
+  })
+}
+
+test "a history that can't be read isn't taken for an empty one" {
+  with_two_releases(() => {
+    main_host().run_function(() => file_details.chmod("site/.flip/history.json", 0))
+    result = run_command("site status")
+    expect result.exit_code == 2 and result.stderr.contains("history.json")
+  })
+}
+
+test "a folder called current is refused, and not replaced" {
+  with_two_releases(() => {
+    write_file("site/flip.json", "\{}")
+    write_file("site/current/app", "by hand")
+    result = run_command("site {each("status", "recover", "rollback", "prune")}")
+    expect result.exit_code == 2 and result.stderr.contains("current isn't a link")
+    expect read_through("site/current/app") == "by hand"
   })
 }

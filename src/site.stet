@@ -66,6 +66,8 @@ pub fn Site.snapshot(self) -> Snapshot { read_snapshot(@path) }
 
 // Every change to the history goes through here, and is durable when this returns.
 pub fn Site.record(self, change: fn(edit History) fails Replaced) {
+  claim if succeeds { io.Folder.save(path: history_file, durable: true) returned _ }
+
   var history = read_history(@top)
   change(edit history)
   @top.save(history_file, json.pretty(json.encode(history)) + "\n")
@@ -196,6 +198,11 @@ fn read_link(top: io.Folder) -> Text? {
 }
 
 fn read_history(top: io.Folder) -> History {
+  // A history that can't be read is never taken for an empty one, which would forget rejections.
+  claim if succeeds {
+    io.Folder.read returned _ or io.Folder.read failed io.Error { reason: :missing, .. }
+  }
+
   saved = top.read(history_file) catch io.Error { reason: :missing, .. } { return History.new() }
   json.decode_saved<History>(saved) catch e {
     fail error.other("{top.name_of(history_file)} is damaged: {e}")

@@ -30,6 +30,11 @@ pub fn Snapshot.rollback_target(self) -> Number? {
 // after a kill doesn't go back any further.
 pub fn Snapshot.way_back(self) -> Number? {
   claim if result is some(target) { @history.state_of(target) == :proven }
+  claim if @live is some(live) and @history.state_of(live) == :proven {
+    result == live
+  } else {
+    result == @rollback_target()
+  }
 
   if @live is some(live) and @history.state_of(live) == :proven { live } else { @rollback_target() }
 }
