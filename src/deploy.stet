@@ -3,7 +3,7 @@ import error
 import io
 import system
 import ./checks { Verdict }
-import ./history { Number }
+import ./history { History, Number }
 import ./progress { say }
 import ./site { Site }
 
@@ -31,6 +31,23 @@ pub fn deploy(site: Site, build: Path) -> Outcome {
 }
 
 pub fn roll_back(site: Site) -> Outcome {
+  // Besides finishing an earlier run, it only rejects the live release, and only if there's a
+  // release to go back to.
+  claim before History.reject(_, number, _) {
+    was_seen_undecided(number)
+      or (last Site.snapshot returned seen
+        and seen.live == number
+        and seen.rollback_target() is not none)
+  }
+
+  // If the site was already going back, finishing that is the whole rollback.
+  claim before History.reject(_, number, _) {
+    was_seen_undecided(number)
+      or (Site.snapshot.calls.first() is some(first)
+        and first.result is some(seen)
+        and not seen.history.is_going_back)
+  }
+
   match site.snapshot().next_repair() {
     // The operator has already judged an unfinished trial, so its checks aren't run.
     none | some(:finish_trial(_)) => {}
@@ -51,6 +68,13 @@ pub fn roll_back(site: Site) -> Outcome {
 
 // Finishes or undoes whatever an earlier run left half done.
 pub fn recover(site: Site) -> Outcome {
+  claim if succeeds {
+    last Site.snapshot returned seen and seen.next_repair() is none
+  }
+
+  // Recovery never rejects a proven release, so it can't go back a second time.
+  claim before History.reject(_, number, _) { was_seen_undecided(number) }
+
   var outcome = Outcome.done
   while site.snapshot().next_repair() is some(repair) {
     say("recovering: {repair}")
@@ -148,4 +172,12 @@ fn return_to_proven(site: Site) -> Outcome {
 
 fn say_rejected(number: Number, reason: Str) {
   say("rejecting release {number}: {system.unquoted_line(reason)}")
+}
+
+spec fn was_seen_undecided(number: Int) -> Bool {
+  any Site.snapshot(_) returned seen {
+    seen.history.releases.any(
+      release => release.number == number and release.state is :prepared | :tried
+    )
+  }
 }

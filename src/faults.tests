@@ -1,10 +1,10 @@
 // These tests try a kill, a power cut and a failing disk at each of a command's file operations.
 import exec { Script }
 import io
-import server/scenarios { check_concurrent, main_host, power_loss, run_command }
+import server/scenarios { check_concurrent, kill, main_host, power_loss, run_command }
 import ./helpers {
-  build, deploy, live_version, make_link, set_keep, names_in, read_through, states, version_in,
-  start_until_check, with_site,
+  build, checks_run, remove_tree, deploy, live_version, make_link, set_keep, names_in, read_through,
+  states, version_in, start_until_check, with_site,
 }
 
 with scenarios
@@ -61,6 +61,43 @@ test "whatever fails in a rollback, the site goes back one release or none" {
     } else {
       expect live_version() == "two" and states() == [:proven, :proven, :rejected]
     }
+  })
+}
+
+test "whatever fails in recovering from a killed trial, the trial is finished" {
+  with_site(() => {
+    expect deploy("one") == 0
+    build("two")
+    _ = start_until_check("smoke", "site deploy build")
+    kill()
+    exit_code = run_with_faults("site recover")
+    expect live_version() == if states() == [:proven, :proven] { "two" } else { "one" }
+    if exit_code == 0 { expect live_version() == "two" }
+  })
+}
+
+test "whatever fails in finishing a killed rollback, the site goes back no further" {
+  with_site(() => {
+    for version in ["one", "two", "three"] { expect deploy(version) == 0 }
+    _ = start_until_check("smoke", "site rollback")
+    kill()
+    _ = run_with_faults("site {each("recover", "rollback")}")
+    expect live_version() == "two" and states() == [:proven, :proven, :rejected]
+  })
+}
+
+test "whatever fails in restoring a lost link, the checks run once it's back" {
+  with_site(() => {
+    expect deploy("one") == 0 and deploy("two") == 0
+    remove_tree("site/current")
+    count = checks_run().size
+    first = simulate(() => run_command("site recover"))
+    expect run_command("site recover").exit_code == 0
+
+    // A check that can't be started has failed, and isn't tried again.
+    expect checks_run()[count..].has("smoke 2")
+      or (first.exit_code == 3 and first.stderr.contains("`smoke` couldn't be run"))
+    expect live_version() == "two" and states() == [:proven, :proven]
   })
 }
 

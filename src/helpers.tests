@@ -77,9 +77,9 @@ pub fn next_check(line: Str, script: Script) { Exec.register_once("/bin/sh", scr
 
 pub fn fail_next(line: Str) { next_check(line, Script { code: 1 }) }
 
-// Returns while the command is in the middle of this check, which then passes.
-pub fn start_until_check(line: Str, command: Str) -> HostProcess {
-  next_check(line, Script { steps: [:sleep(30s)] })
+// Returns while the command is in the middle of this check, which later exits with this code.
+pub fn start_until_check(line: Str, command: Str, exit_code: Int = 0) -> HostProcess {
+  next_check(line, Script { code: exit_code, steps: [:sleep(30s)] })
   process = start_command(command)
   wait(10s)
   process

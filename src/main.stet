@@ -69,6 +69,25 @@ claim before json.encode<History>(now) {
   }
 }
 
+// The history says why the link moves before it does, so that the next run can finish after a kill.
+// The one exception is a trial whose rejection couldn't be saved.
+claim before Site.flip(_, number) {
+  is_trial_saved(number)
+    or is_going_back_saved()
+    or (deploy.start_going_back failed _ and deploy.judge returned :failed(_))
+}
+
+// Going back is only finished after the checks that follow the flip.
+claim before History.finish_going_back(_) {
+  after Site.flip(_, flipped) returned _ {
+    Site.run_checks(phase: :after, number: flipped) returned _
+  }
+}
+
+// Nothing is copied or pruned until recovery has finished.
+claim before Site.stage(_, _, _) { deploy.recover returned _ }
+claim before prune.prune(_) { deploy.recover returned _ }
+
 // Pruning spares the live release, its rollback target and what a shared path reaches.
 claim before Site.discard(_, number) {
   last Site.snapshot returned seen and seen.live != number and seen.rollback_target() != number
@@ -103,6 +122,18 @@ spec fn is_seen_live(number: Int) -> Bool {
   last Site.snapshot returned seen
     and seen.live == number
     and after Site.flip(_, _) returned _ { Site.snapshot returned _ }
+}
+
+spec fn is_trial_saved(number: Int) -> Bool {
+  last History.mark_tried(_, marked) returned _
+    and marked == number
+    and after History.mark_tried(_, _) returned _ { io.Folder.save returned _ }
+}
+
+spec fn is_going_back_saved() -> Bool {
+  History.start_going_back returned _
+    and (after History.finish_going_back(_) returned _ { History.start_going_back returned _ })
+    and (after History.start_going_back(_) returned _ { io.Folder.save returned _ })
 }
 
 // Deploys to a site by flipping its link `current` between release folders.

@@ -1,9 +1,10 @@
 import exec { Script }
-import server/scenarios { kill, run_command, start_command, wait }
+import server/scenarios { kill, main_host, run_command, start_command, wait }
 import ./helpers {
-  build, checks_run, deploy, fail_next, live_version, next_check, remove_tree, roll_back, states,
-  with_site,
+  build, checks_run, deploy, fail_next, live_version, next_check, remove_tree, roll_back,
+  start_until_check, states, with_site,
 }
+import ./history { State }
 
 with scenarios
 
@@ -78,5 +79,50 @@ test "a link that's gone, or has lost its folder, is put on the newest proven re
     (removed, version) = each(("site/current", "two"), ("site/releases/2", "one"))
     remove_tree(removed)
     expect recover() == 0 and live_version() == version
+  })
+}
+
+test "a kill after a lost link is restored doesn't skip the checks, which may be the restart" {
+  with_site(() => {
+    for version in ["one", "two"] { expect deploy(version) == 0 }
+    remove_tree("site/current")
+    kill_during("smoke", "site recover")
+    count = checks_run().size
+    expect run_command("site {each("recover", "rollback")}").exit_code == 0
+    expect checks_run()[count..] == ["smoke 2"]
+    expect live_version() == "two" and states() == [:proven, :proven]
+  })
+}
+
+test "prune first finishes a trial that was killed" {
+  with_site(() => {
+    kill_second_deploy_during("smoke")
+    (code, state, version) = each((0, State.proven, "two"), (1, State.rejected, "one"))
+    next_check("smoke", Script { code })
+    expect run_command("site prune").exit_code == code
+    expect live_version() == version and states() == [:proven, state]
+  })
+}
+
+test "a rollback after a deploy that was killed before the flip goes back one release" {
+  with_site(() => {
+    expect deploy("zero") == 0
+    kill_second_deploy_during("unit")
+    expect roll_back() == 0 and live_version() == "zero"
+    expect states() == [:proven, :rejected, :rejected]
+  })
+}
+
+test "a failed trial whose rejection couldn't be saved is rejected by the next run" {
+  with_site(() => {
+    for version in ["one", "two"] { expect deploy(version) == 0 }
+    build("bad")
+    process = start_until_check("smoke", "site deploy build", exit_code: 1)
+    main_host().edit_disk(disk => disk.free_bytes = 0)
+    expect process.wait_for_exit(1m) == 2 and states() == [:proven, :proven, :tried]
+
+    main_host().edit_disk(disk => disk.free_bytes = 1_000_000)
+    expect run_command("site {each("recover", "rollback")}").exit_code == 0
+    expect live_version() == "two" and states() == [:proven, :proven, :rejected]
   })
 }

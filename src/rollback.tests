@@ -1,5 +1,5 @@
 import exec { Script }
-import server/scenarios { check_concurrent, run_command, start_command, wait }
+import server/scenarios { check_concurrent, main_host, run_command, start_command, wait }
 import ./helpers {
   build, deploy, fail_next, live_version, next_check, remove_tree, roll_back, states, with_site,
 }
@@ -50,5 +50,13 @@ test "a rollback is refused while a deploy is running" {
     wait(10s)
     expect run_command("site rollback").stderr == "flip: another run is changing this site\n"
     expect process.wait_for_exit(1m) == 0 and states() == [:proven, :proven]
+  })
+}
+
+test "a rollback that can't save its rejection doesn't move the link" {
+  with_site(() => {
+    expect deploy("one") == 0 and deploy("two") == 0
+    main_host().edit_disk(disk => disk.free_bytes = 0)
+    expect roll_back() == 2 and live_version() == "two" and states() == [:proven, :proven]
   })
 }
