@@ -1,8 +1,8 @@
 import file_details
-import server/scenarios { main_host, run_command, write_file }
+import server/scenarios { main_host, run_command, set_disk_fault, start_command, wait, write_file }
 import ./helpers {
   deploy, fail_next, live_version, make_link, names_in, read_through, roll_back, set_keep,
-  with_site,
+  version_in, with_site,
 }
 
 with scenarios
@@ -81,5 +81,36 @@ test "a release that can't be pruned doesn't hold up the others" {
     set_keep(1)
     write_file("site/.flip/trash/1/in_the_way", "")
     expect run_command("site prune").exit_code == 2 and names_in("site/releases") == ["1", "3", "4"]
+  })
+}
+
+test "a release that's made live by hand during the search of shared/ isn't pruned" {
+  with_site(() => {
+    deploy_many(4)
+    set_keep(1)
+    set_disk_fault(:stalled("site/shared/public"))
+    process = start_command("site prune")
+    wait(10s)
+    make_link("releases/1", "site/current")
+    set_disk_fault(:ok)
+    expect process.wait_for_exit(1m) == 0 and live_version() == "1"
+    expect names_in("site/releases") == ["1", "3", "4"]
+  })
+}
+
+test "a read that fails is never taken for a lost link or a missing release" {
+  with_site(() => {
+    deploy_many(3)
+    make_link("releases/1", "site/current")
+    set_keep(1)
+    passing_count = each(0..=250)
+    main_host().edit_disk(disk => disk.failing_calls = [passing_count])
+    exit_code = run_command("site prune").exit_code
+    main_host().edit_disk(disk => disk.failing_calls = [])
+    expect live_version() == "1" and version_in("site/releases/3") == "3"
+    if passing_count == 0 { expect exit_code == 2 }
+    if passing_count == 250 {
+      expect exit_code == 0 and names_in("site/releases") == ["1", "3"]
+    }
   })
 }

@@ -76,3 +76,79 @@ test "a shared folder that can't be read isn't taken to be harmless" {
   file_details.chmod("site/shared/uploads/deep", 0)
   expect Reach.find("site") fails io.Error { reason: :denied, .. }
 }
+
+test "a chain of links reaches a release for as long as Linux would follow it" {
+  (length, expected) = each((40, List<Int>.filled(1, 2)), (41, List<Int>()))
+  link("site/shared/media", "/here/disk/2")
+  for step in 2..length { link("disk/{step}", "{step + 1}") }
+  link("disk/{length}", "../site/releases/2/media/cat.png")
+  expect reached() == expected
+  is_readable = (io.stat("site/shared/media") catch _ { none }) is not none
+  expect is_readable == (length == 40)
+}
+
+test "a read that fails never hides a release" {
+  link("site/shared/media", "/here/disk")
+  link("disk/old", "../site/releases/1/more")
+  link("site/releases/1/more", "../3")
+  passing_count = each(0..=200)
+  Fs.failing_calls = [passing_count]
+  found = reached() catch io.Error(_) {
+    expect passing_count < 200  // So no call was left out.
+    return
+  }
+
+  expect found == [1, 3] and passing_count > 0
+}
+
+// The folders that a generated link can be in, and the names that its target is made of.
+table Place | path: Str {
+  shared    | "site/shared"
+  uploads   | "site/shared/uploads"
+  disk      | "disk"
+  one       | "site/releases/1"
+  two       | "site/releases/2/media"
+  three     | "site/releases/3"
+}
+
+table Ending | path: Str {
+  folder     | ""
+  file       | "/cat.png"
+  first      | "/first"
+  second     | "/second"
+  parent     | "/.."
+  roundabout | "/first/../second"
+}
+
+data Link { place: Place, is_first: Bool, leads_to: Place, ending: Ending, is_absolute: Bool }
+type Links = List<Link> where it.size <= 10
+
+// Describes what the disk itself finds at a path and a few levels below it, through any links.
+fn visible(path: Str, depth: Int) -> List<Text> {
+  found = (io.stat(system.any_path(path)) catch _ { none }) else return []
+  var lines: List<Text> = ["{path} {found.inode}"]
+  if found.kind == :folder and depth > 0 {
+    for name in io.list_names(system.any_path(path)) {
+      lines += visible("{path}/{name}", depth - 1)
+    }
+  }
+
+  lines
+}
+
+test "removing the releases that aren't reached changes nothing that shared/ shows" (links: Links) {
+  for made in links {
+    at = "{made.place.path}/{if made.is_first { "first" } else { "second" }}"
+    top = if made.is_absolute { "/here/" } else { "../".repeat(made.place.path.count("/") + 1) }
+    io.remove(system.any_path(at))
+    link(at, "{top}{made.leads_to.path}{made.ending.path}")
+  }
+
+  before = visible("site/shared", 4)
+  kept = reached()
+  for number in 1..=3 {
+    if not kept.has(number) { io.remove_tree("site/releases/{number}") }
+  }
+
+  expect visible("site/shared", 4) == before
+}

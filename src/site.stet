@@ -143,6 +143,9 @@ pub fn Site.is_reached(self, reach: Reach, number: Number) -> Bool {
 
 // One rename makes the release disappear, so no folder in releases/ is ever partly removed.
 pub fn Site.discard(self, number: Number) {
+  claim before io.Folder.rename(_, from, _, _, _) { from == "releases/{number}" }
+  claim never uses files except [make_folders_writable, io.Folder.make_folders, io.Folder.rename]
+
   make_folders_writable("{@path}/releases/{number}")
   @top.make_folders(trash_folder)
   @top.rename(release_folder(number), "{trash_folder}/{number}")
@@ -150,6 +153,9 @@ pub fn Site.discard(self, number: Number) {
 
 // This also removes what a killed run left. It removes links, and not what they lead to.
 pub fn Site.empty_trash(self) {
+  claim before io.Folder.remove_tree(_, path, _) { path is ".flip/incoming" | ".flip/trash" }
+  claim never uses files except [io.Folder.remove_tree]
+
   @top.remove_tree(incoming_folder)
   @top.remove_tree(trash_folder)
 }

@@ -89,6 +89,17 @@ ln -s "$PWD/site/releases/1/version" disk/first
 expect_exit 0 prune
 [ "$(ls site/releases | xargs)" = '1 2 4' ]
 rm disk/first
+
+# So does the longest chain of links that Linux follows, though its names aren't UTF-8.
+odd=$(printf 'odd-\377')
+mkdir "$odd"
+ln -s "../$odd/2" "disk/$odd"
+for step in $(seq 2 39); do ln -s $((step + 1)) "$odd/$step"; done
+ln -s ../site/releases/1/version "$odd/40"
+expect_exit 0 prune
+[ "$(cat "disk/$odd")" = one ]
+rm "disk/$odd"
+
 expect_exit 0 prune
 [ "$(ls site/releases | xargs)" = '2 4' ]
 
