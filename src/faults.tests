@@ -154,3 +154,24 @@ test "whatever fails in the first deploy, there's no link or a whole release" {
     expect deploy("two") == 0 and live_version() == "two"
   })
 }
+
+test "two first deploys at once act as if one ran after the other" {
+  with_site(() => {
+    build("one")
+    check_concurrent("site deploy build", "site deploy build", reads: ["site status"], busy: [
+      "another run",
+    ])
+  })
+}
+
+test "a run that's refused doesn't take a running trial for a killed one" {
+  with_site(() => {
+    expect deploy("one") == 0
+    build("two")
+    process = start_until_check(each("unit", "smoke"), "site deploy build")
+    was = (live_version(), states(), checks_run())
+    expect run_command("site {each("deploy build", "recover", "prune")}").exit_code == 2
+    expect (live_version(), states(), checks_run()) == was
+    expect process.wait_for_exit(1m) == 0 and states() == [:proven, :proven]
+  })
+}

@@ -97,6 +97,9 @@ claim before Site.discard(_, number) {
   last Site.is_reached(_, _, asked) returned false and asked == number
 }
 
+// A run takes the lock once, so no other run can get in between two of its steps.
+claim before Site.open(_) { Site.open never called }
+
 // Nothing changes a file except through a Site, which holds the lock.
 claim never uses files except [
   files.read,

@@ -37,6 +37,10 @@ pub type Site { pub readonly config: Config, path: Path, top: io.Folder, lock: i
 fn release_folder(number: Number) -> Text { "releases/{number}" }
 
 pub fn Site.open(path: Path) -> Site {
+  // There's no Site, and nothing is made, without a lock that nobody shares.
+  claim if succeeds { io.Folder.lock(shared: false) returned _ }
+  claim before io.Folder.make_folders(_, _, _, _) { io.Folder.lock(shared: false) returned _ }
+
   config = config.load(path)
   top = io.Folder.open_to_edit(path)
   lock = top.lock(lock_wait) catch io.Error { reason: :busy, .. } {
