@@ -37,6 +37,8 @@
 - A folder in `releases/` that the history doesn't have is never replaced or pruned.
 - Nothing is pruned while any folder that `shared/` leads to can't be read. A deploy then warns, and
   still exits with 0. A link that's made in `shared/` during a prune may be missed.
+- A release isn't pruned while a folder in it can't be listed, since a shared folder may be mounted
+  from there. The other releases are still pruned, and the run warns or exits as above.
 - A release keeps the build's links as they're written, its files' times, and its permissions,
   except that set-id and sticky bits are dropped and the owner gets every right to a folder. Its top
   folder follows the umask. A pipe, a socket or a device in the build stops the deploy.

@@ -114,3 +114,12 @@ test "a read that fails is never taken for a lost link or a missing release" {
     }
   })
 }
+
+test "a release stays while a folder in it can't be listed" {
+  with_site(() => {
+    deploy_many(4)
+    set_keep(1)
+    main_host().run_function(() => file_details.chmod("site/releases/1/lib", 0o300))
+    expect run_command("site prune").exit_code == 2 and names_in("site/releases") == ["1", "3", "4"]
+  })
+}

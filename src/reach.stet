@@ -35,15 +35,12 @@ pub fn Reach.find(site: Path) -> Reach {
   reach
 }
 
-// Whether a shared path depends on this folder, or on one below it.
+// Whether a shared path depends on this folder, or on one below it. Fails if a part can't be
+// listed, since a shared folder may be mounted from there.
 pub fn Reach.touches(self, folder: Path) -> Bool {
   var is_touched = @has_whole_site
   file_trees.walk(folder, entry => {
-    // What can't be listed can't be removed either.
-    if entry.event is :failed(reason) and reason != :denied {
-      fail file_trees.error_at(entry, reason)
-    }
-
+    if entry.event is :failed(reason) { fail file_trees.error_at(entry, reason) }
     if identity_of_folder(entry) is some(identity) and @passed.has(identity) { is_touched = true }
     if is_touched { :stop } else { :enter }
   })

@@ -152,3 +152,22 @@ test "removing the releases that aren't reached changes nothing that shared/ sho
 
   expect visible("site/shared", 4) == before
 }
+
+// Tests can't make a bind mount. A folder that's moved after the search looks the same, since it
+// has one inode at both paths.
+fn reach_with_uploads_mounted_in_two() -> Reach {
+  reach = Reach.find("site")
+  io.rename("site/shared/uploads", "site/releases/2/media/uploads")
+  reach
+}
+
+test "a release is reached if a shared folder is mounted from inside it" {
+  reach = reach_with_uploads_mounted_in_two()
+  expect reach.touches("site/releases/2") and not reach.touches("site/releases/1")
+}
+
+test "a folder in a release that can't be listed may hide a shared one" {
+  reach = reach_with_uploads_mounted_in_two()
+  file_details.chmod("site/releases/2/media", 0o300)
+  expect reach.touches("site/releases/2") fails io.Error { reason: :denied, .. }
+}
