@@ -1,6 +1,7 @@
 // These tests try a kill, a power cut and a failing disk at each of a command's file operations.
 import exec { Script }
 import io
+import sim
 import server/scenarios { check_concurrent, kill, main_host, power_loss, run_command }
 import ./helpers {
   build, checks_run, remove_tree, deploy, live_version, make_link, set_keep, names_in, read_through,
@@ -173,5 +174,20 @@ test "a run that's refused doesn't take a running trial for a killed one" {
     expect run_command("site {each("deploy build", "recover", "prune")}").exit_code == 2
     expect (live_version(), states(), checks_run()) == was
     expect process.wait_for_exit(1m) == 0 and states() == [:proven, :proven]
+  })
+}
+
+test "status works whenever a deploy overtakes it" {
+  with_site(() => {
+    expect deploy("one") == 0
+    operation = each(1..=30)
+    (status, deployed) = sim.pause_at_file_operation(
+      operation,
+      1m,
+      () => run_command("site status"),
+      _ => deploy("two"),
+    )
+    if operation == 30 { expect deployed is none }  // So no operation was left out.
+    expect status.exit_code == 0
   })
 }

@@ -1,7 +1,10 @@
 import exec { Script }
-import server/scenarios { check_concurrent, main_host, run_command, start_command, wait }
+import server/scenarios {
+  check_concurrent, main_host, run_command, start_command, wait, write_file,
+}
 import ./helpers {
-  build, deploy, fail_next, live_version, next_check, remove_tree, roll_back, states, with_site,
+  build, deploy, fail_next, live_version, make_link, next_check, remove_tree, roll_back, states,
+  with_site,
 }
 
 with scenarios
@@ -58,5 +61,31 @@ test "a rollback that can't save its rejection doesn't move the link" {
     expect deploy("one") == 0 and deploy("two") == 0
     main_host().edit_disk(disk => disk.free_bytes = 0)
     expect roll_back() == 2 and live_version() == "two" and states() == [:proven, :proven]
+  })
+}
+
+test "rollback skips a release whose folder was replaced by a file or a link" {
+  with_site(() => {
+    for version in ["one", "two", "three"] { expect deploy(version) == 0 }
+    remove_tree("site/releases/2")
+    if each(true, false) {
+      write_file("site/releases/2", "")
+    } else {
+      make_link("3", "site/releases/2")
+    }
+
+    expect roll_back() == 0 and live_version() == "one"
+  })
+}
+
+test "a rollback waits for a run that ends within a second" {
+  with_site(() => {
+    expect deploy("one") == 0
+    build("two")
+    next_check("smoke", Script { steps: [:sleep(800ms)] })
+    process = start_command("site deploy build")
+    wait(500ms)
+    expect process.exit_code() is none
+    expect roll_back() == 0 and live_version() == "one" and process.exit_code() == 0
   })
 }

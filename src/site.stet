@@ -41,6 +41,11 @@ pub fn Site.open(path: Path) -> Site {
   claim if succeeds { io.Folder.lock(shared: false) returned _ }
   claim before io.Folder.make_folders(_, _, _, _) { io.Folder.lock(shared: false) returned _ }
 
+  // The link, the history and the releases that this run sees are synced.
+  claim if succeeds {
+    every folder in ["", ".flip", "releases"] { io.Folder.sync(path: folder) returned _ }
+  }
+
   config = config.load(path)
   top = io.Folder.open_to_edit(path)
   lock = top.lock(lock_wait) catch io.Error { reason: :busy, .. } {

@@ -135,3 +135,11 @@ test "a check has no time limit unless one is set" {
     expect start_command("site deploy build").wait_for_exit(3h) == 0 and states() == [:proven]
   })
 }
+
+test "damaged settings aren't taken for a site without checks" {
+  with_site(() => {
+    expect deploy("one") == 0
+    write_file("site/flip.json", each("", `{"checks_after": ["smoke"]`, `{"check_after": []}`))
+    expect deploy("two") == 2 and live_version() == "one" and states() == [:proven]
+  })
+}
