@@ -28,6 +28,11 @@
   already going back, `rollback` only finishes that.
 - A proven release that fails `checks_after` when the site goes back to it stays proven and live, so
   that an outage elsewhere can't get every release rejected.
+- A `rollback` with no target is refused, even after a killed trial, which it leaves for `recover`.
+- A release fails its trial if the link doesn't name it when its checks end. A link that's moved away
+  and back during them isn't noticed.
+- What `checks_before` write in a release is synced before the flip. What checks write elsewhere, or
+  after the flip, isn't.
 - A check that can't be started has failed. What a check leaves running when it exits keeps running.
 - If a failed trial's rejection can't be saved, as on a full disk, the link still goes back. A
   `rollback` that can't save its rejection doesn't move the link.
@@ -42,6 +47,8 @@
 - A release keeps the build's links as they're written, its files' times, and its permissions,
   except that set-id and sticky bits are dropped and the owner gets every right to a folder. Its top
   folder follows the umask. A pipe, a socket or a device in the build stops the deploy.
+- A file of the build that changes while it's read stops the deploy. A change before or after that
+  isn't noticed, so let the build finish first.
 - A release counts as complete while its folder exists. Edits that others make in it aren't noticed.
 - To bring back a rejected release, deploy its folder. It gets a new number and a new trial.
 - `.flip/` belongs to the program, which removes its leftovers there without looking for links.

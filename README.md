@@ -54,22 +54,30 @@ NOTES.md has the finer rules.
 
 ## What's proved, and what's tested
 Proved, for any history and any results from the disk and the checks:
-- The rollback target is the newest release that's proven, on the disk and not live.
-- The link is only flipped to a release whose `checks_before` have just passed, to the rollback
-  target, or to the proven release that it already names.
-- A release is marked tried, or proven, only when each of its checks for that step has just exited
-  with 0.
-- No change to the history forgets a release, skips its trial or undoes a rejection.
-- Recovery sees work to do whenever a release is undecided, going back is unfinished, or the link is
-  missing and could be restored. It never picks a proven release to reject as interrupted.
-- Pruning never discards the live release or its rollback target, as read just beforehand, or a
-  release that the search of `shared/` reported.
 
-Only tested: reading the link, the folders and the history; the search of `shared/`; the file
-operations that copy, flip and remove; running the shell; that the repairs do their job; and that
-runs exclude each other. That the link always names a complete release is tested on a simulated
-disk, with a kill, a power cut or a disk error at each file operation, and by killing the real
-program. The search compares folders by inode, to notice a bind mount, but no test makes one.
+| About | What's proved | Where the proof stops |
+|-|-|-|
+| The link | It's only flipped to a release whose `checks_before` have just passed, to the rollback target, or to the proven release that it already names. The flip first finds that release's folder. A new release is synced after those checks, and before it's marked tried. | That the copy is complete, and that nothing but a flip touches the link, are only tested. |
+| Checks | A release is marked tried, or proven, only when each of its checks for that step has just exited with 0, having been started by `/bin/sh` in that release's folder. A step only fails if one of its checks did. | Their order, their variables and their time limit are only tested. |
+| Passing while live | `checks_after` start only once the link was flipped to their release, or was read and named it. A release is proven only if the link was read again after them, and still named it. | The link isn't watched in between. |
+| Rollback | The target is the newest release that's proven, on the disk and not live. The only proven release that `rollback` can reject is the live one, and only if there's a target and the history didn't already say that the site was going back. | That a rollback is carried out is only tested. |
+| The history | No change to it forgets a release, skips its trial or undoes a rejection, and a verdict changes only its own release. A file that can't be read isn't taken for an empty history. | Turning it into JSON and back is only tested. |
+| Recovery | The trial, or the going back, is saved before the link moves, unless a failed trial's rejection can't be saved. Going back isn't marked finished until the checks have run after its flip. Recovery sees work to do whenever a release is undecided, going back is unfinished, or the link is missing and could be restored. It only succeeds when it sees none, and nothing is copied or pruned before then. It only rejects a release that it found undecided. | That each repair does its job, so that recovery ends, is only tested. |
+| Pruning | It never discards the live release or its rollback target, as read just beforehand, or a release that the search of `shared/` reported. Discarding a release moves no other folder. | The search, and which of the other releases go, are only tested. |
+| Two runs | A run gets an exclusive lock before it changes the site, and takes it only once. | That the lock is held to the end, and keeps others out, is only tested. |
+| The copy | A copied file is never given a set-id or sticky bit. | Its contents, its other permissions, folders, links and noticing a file that changes are only tested. |
+
+All of these rely on reading the link, the folders and the settings correctly, which is only tested.
+
+The tests:
+- Deploy, rollback, recovery and pruning run on a simulated disk, with a kill, a power cut or a disk
+  error at each file operation, and two commands run at once.
+- Generated series of commands, kills and hand edits are compared with a plain model.
+- On generated links, removing the releases that the search didn't report has to leave `shared/`
+  showing the same files.
+- The scripts in test/ run the real program with a real shell, real kills and a large site.
+- The search compares folders by inode, to notice a bind mount. No test makes one, so a folder that's
+  moved after the search stands in for it.
 
 Checked at run time: the settings, the numbering in a saved history, and that a release is in the
 right state for each change to it.

@@ -72,7 +72,7 @@ pub fn recover(site: Site) -> Outcome {
     last Site.snapshot returned seen and seen.next_repair() is none
   }
 
-  // Recovery never rejects a proven release, so it can't go back a second time.
+  // A release that was proven before the kill isn't rejected, which would go back a second time.
   claim before History.reject(_, number, _) { was_seen_undecided(number) }
 
   var outcome = Outcome.done
