@@ -40,6 +40,13 @@ pub fn Site.open(path: Path) -> Site {
   // There's no Site, and nothing is made, without a lock that nobody shares.
   claim if succeeds { io.Folder.lock(shared: false) returned _ }
   claim before io.Folder.make_folders(_, _, _, _) { io.Folder.lock(shared: false) returned _ }
+  claim never uses files except [
+    files.read,
+    io.Folder.open_to_edit,
+    io.Folder.lock,
+    io.Folder.make_folders,
+    io.Folder.sync,
+  ]
 
   // The link, the history and the releases that this run sees are synced.
   claim if succeeds {
