@@ -123,3 +123,23 @@ test "a release stays while a folder in it can't be listed" {
     expect run_command("site prune").exit_code == 2 and names_in("site/releases") == ["1", "3", "4"]
   })
 }
+
+test "a release that's brought back keeps the folder that its links lead into" {
+  with_site(() => {
+    deploy_many(2)
+    make_link("/here/site/releases/2/lib", "site/releases/2/static")  // As a check might.
+    expect roll_back() == 0
+    expect run_command("site deploy site/releases/2").exit_code == 0
+    expect read_through("site/current/static/code") == "2"
+  })
+}
+
+test "a release stays while the link is spelled through it" {
+  with_site(() => {
+    deploy_many(4)
+    set_keep(1)
+    make_link("releases/1/../4", "site/current")
+    expect run_command("site prune").exit_code == 0 and live_version() == "4"
+    expect names_in("site/releases") == ["1", "3", "4"]
+  })
+}
