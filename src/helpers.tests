@@ -107,3 +107,16 @@ pub fn remove_tree(path: Str) {
 pub fn set_keep(count: Int) {
   write_file("site/flip.json", config.replace("\{", "\{\"keep\": {count},"))
 }
+
+// Describes what the disk itself finds at a path and a few levels below it, through any links.
+pub fn visible(path: Str, depth: Int) -> List<Text> {
+  found = (io.stat(system.any_path(path)) catch _ { none }) else return []
+  var lines: List<Text> = ["{path} {found.inode}"]
+  if found.kind == :folder and depth > 0 {
+    for name in io.list_names(system.any_path(path)) {
+      lines += visible("{path}/{name}", depth - 1)
+    }
+  }
+
+  lines
+}

@@ -1,4 +1,5 @@
 import system { FakeDisk }
+import ./helpers { visible }
 
 with Fs, Disk, FileInfo, FileControl = three_releases()
 
@@ -122,19 +123,6 @@ table Ending | path: Str {
 
 data Link { place: Place, is_first: Bool, leads_to: Place, ending: Ending, is_absolute: Bool }
 type Links = List<Link> where it.size <= 10
-
-// Describes what the disk itself finds at a path and a few levels below it, through any links.
-fn visible(path: Str, depth: Int) -> List<Text> {
-  found = (io.stat(system.any_path(path)) catch _ { none }) else return []
-  var lines: List<Text> = ["{path} {found.inode}"]
-  if found.kind == :folder and depth > 0 {
-    for name in io.list_names(system.any_path(path)) {
-      lines += visible("{path}/{name}", depth - 1)
-    }
-  }
-
-  lines
-}
 
 test "removing the releases that aren't reached changes nothing that shared/ shows" (links: Links) {
   for made in links {
