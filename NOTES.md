@@ -40,8 +40,11 @@
 - If `current` names anything but a release in the history, or the history is damaged, every command
   is refused. An existing site that another tool laid out isn't adopted.
 - A folder in `releases/` that the history doesn't have is never replaced or pruned.
-- Nothing is pruned while any folder that `shared/` leads to can't be read. A deploy then warns, and
-  still exits with 0. A link that's made in `shared/` during a prune may be missed.
+- A release is *in use* if it's live, the rollback target, or one of the newest `keep` proven ones.
+  Pruning follows the links in those, but doesn't search folders outside the releases for more.
+- Nothing is pruned while a folder can't be read that `shared/` leads to, or that's in a release in
+  use. A deploy then warns, and still exits with 0. A link that's made or moved during a prune may be
+  missed.
 - A release isn't pruned while a folder in it can't be listed, since a shared folder may be mounted
   from there. The other releases are still pruned, and the run warns or exits as above.
 - A release keeps the build's links as they're written, its files' times, and its permissions,

@@ -6,10 +6,11 @@ import ./reach { Reach }
 import ./site { Site }
 
 pub fn prune(site: Site) {
-  surplus = site.snapshot().surplus(site.config.keep)
+  snapshot = site.snapshot()
+  surplus = snapshot.surplus(site.config.keep)
   var stuck_count = 0
   if not surplus.is_empty() {
-    reach = site.find_reach()
+    reach = site.find_reach(snapshot.in_use(site.config.keep))
     for number in surplus {
       // One that can't be removed mustn't make all the later ones pile up.
       prune_release(site, reach, number) catch e {
@@ -25,7 +26,7 @@ pub fn prune(site: Site) {
 
 fn prune_release(site: Site, reach: Reach, number: Number) {
   if site.is_reached(reach, number) {
-    return say("keeping release {number}, since a shared path reaches it")
+    return say("keeping release {number}, since a shared path or a release in use reaches it")
   }
 
   // The search may have been slow, and a person can move the link without the lock.

@@ -1,7 +1,7 @@
 import file_details
 import server/scenarios { main_host, run_command, set_disk_fault, start_command, wait, write_file }
 import ./helpers {
-  deploy, fail_next, live_version, make_link, names_in, read_through, roll_back, set_keep,
+  build, deploy, fail_next, live_version, make_link, names_in, read_through, roll_back, set_keep,
   version_in, with_site,
 }
 
@@ -103,13 +103,13 @@ test "a read that fails is never taken for a lost link or a missing release" {
     deploy_many(3)
     make_link("releases/1", "site/current")
     set_keep(1)
-    passing_count = each(0..=250)
+    passing_count = each(0..=400)
     main_host().edit_disk(disk => disk.failing_calls = [passing_count])
     exit_code = run_command("site prune").exit_code
     main_host().edit_disk(disk => disk.failing_calls = [])
     expect live_version() == "1" and version_in("site/releases/3") == "3"
     if passing_count == 0 { expect exit_code == 2 }
-    if passing_count == 250 {
+    if passing_count == 400 {
       expect exit_code == 0 and names_in("site/releases") == ["1", "3"]
     }
   })
@@ -141,5 +141,18 @@ test "a release stays while the link is spelled through it" {
     make_link("releases/1/../4", "site/current")
     expect run_command("site prune").exit_code == 0 and live_version() == "4"
     expect names_in("site/releases") == ["1", "3", "4"]
+  })
+}
+
+test "a release's link to the site, or to what can't be read, doesn't stop pruning" {
+  with_site(() => {
+    set_keep(1)
+    write_file("private/key", "")
+    main_host().run_function(() => file_details.chmod("private", 0))
+    build("one")
+    too_long = "x".repeat(300)
+    make_link(each("/", "../..", "..", "/here/private", "/here/private/key", too_long), "build/out")
+    deploy_many(3)
+    expect names_in("site/releases") == ["2", "3"]
   })
 }

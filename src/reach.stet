@@ -1,11 +1,12 @@
-// Finds the folders that a site's shared paths depend on.
+// Finds the folders that a site's shared paths, and its releases in use, depend on.
 //
-// A link anywhere in shared/ may lead into an old release, directly or by way of other links and
+// A link anywhere in those may lead into an old release, directly or by way of other links and
 // folders. Folders are known by device and inode, so it doesn't matter how a path is spelled.
 import file_details
 import file_trees
 import io
 import system
+import ./history { Number }
 
 // Linux follows no more links than this in one path, so a longer chain reaches nothing.
 const max_links = 40
@@ -13,7 +14,7 @@ const max_links = 40
 type Identity = (Int, Int)
 
 pub type Reach {
-  passed: Set<Identity> = Set(),  // Every folder that a shared path goes through or into.
+  passed: Set<Identity> = Set(),  // Every folder that a link goes through or into.
   searched: Set<Identity> = Set(),
   has_whole_site: Bool = false,
 }
@@ -35,8 +36,23 @@ pub fn Reach.find(site: Path) -> Reach {
   reach
 }
 
-// Whether a shared path depends on this folder, or on one below it. Fails if a part can't be
-// listed, since a shared folder may be mounted from there.
+// Adds what `current` and these releases lead to. A build may link to any part of the machine, so
+// only folders in releases are searched, and a link is followed only as far as this user can go.
+pub fn Reach.add_releases(edit self, site: Path, numbers: [Number]) {
+  top = io.real_path(site)
+  _ = @follow("{top}/current")
+
+  var waiting = numbers.map(number => "{top}/releases/{number}")
+  while waiting.pop() is some(folder) {
+    for link in @search(folder) {
+      end = @follow(link) catch io.Error { reason: :denied | :invalid, .. } { none }
+      if end is some(linked) and linked.starts_with("{top}/releases/") { waiting.push(linked) }
+    }
+  }
+}
+
+// Whether anything depends on this folder, or on one below it. Fails if a part can't be listed,
+// since a shared folder may be mounted from there.
 pub fn Reach.touches(self, folder: Path) -> Bool {
   var is_touched = @has_whole_site
   file_trees.walk(folder, entry => {

@@ -151,7 +151,11 @@ pub fn Site.flip(self, number: Number) {
   @top.rename(".flip/next", link_name)
 }
 
-pub fn Site.find_reach(self) -> Reach { Reach.find(@path) }
+pub fn Site.find_reach(self, in_use: [Number]) -> Reach {
+  var reach = Reach.find(@path)
+  reach.add_releases(@path, in_use)
+  reach
+}
 
 pub fn Site.is_reached(self, reach: Reach, number: Number) -> Bool {
   reach.touches("{@path}/releases/{number}")

@@ -56,6 +56,15 @@ pub fn Snapshot.surplus(self, keep: Int) -> List<Number> {
   @history.releases.map(release => release.number).filter(number => @is_surplus(number, keep))
 }
 
+// The live release, and those that are kept for a rollback.
+pub fn Snapshot.in_use(self, keep: Int) -> List<Number> {
+  @history.releases
+    .map(release => release.number)
+    .filter(
+      number => @live == number or (@can_roll_back_to(number) and not @is_surplus(number, keep))
+    )
+}
+
 fn Snapshot.newer_proven_count(self, number: Number) -> Size {
   @history.releases.count(
     release => release.number > number and release.state == :proven and @on_disk.has(release.number)
