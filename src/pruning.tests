@@ -156,3 +156,16 @@ test "a release's link to the site, or to what can't be read, doesn't stop pruni
     expect names_in("site/releases") == ["2", "3"]
   })
 }
+
+test "uploads aren't pruned with a release that was live before their path was shared" {
+  with_site(() => {
+    write_file("site/flip.json", "\{}")
+    deploy_many(1)
+    set_keep(1)
+    expect deploy("2") == 0 and roll_back() == 0
+    write_file("site/releases/1/public/uploads/dog.png", "dog")
+    expect read_through("site/current/public/uploads/dog.png") == "dog"
+    deploy_many(2)
+    expect read_through("site/releases/1/public/uploads/dog.png") == "dog"
+  })
+}
