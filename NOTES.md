@@ -47,6 +47,8 @@
   missed.
 - A release isn't pruned while a folder in it can't be listed, since a shared folder may be mounted
   from there. The other releases are still pruned, and the run warns or exits as above.
+- A release has files of its own at a shared path if it's older than that setting, or if a check or
+  the application replaced its link. Pruning says so and keeps it, until someone moves them out.
 - A release keeps the build's links as they're written, its files' times, and its permissions,
   except that set-id and sticky bits are dropped and the owner gets every right to a folder. Its top
   folder follows the umask. A pipe, a socket or a device in the build stops the deploy.

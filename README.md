@@ -33,7 +33,7 @@ flip site status
 | `deploy BUILD` | Copies the build (*prepared*), runs `checks_before` (*tried*), flips, and runs `checks_after` (*proven*). A failed check makes it *rejected*. If it succeeds, it prunes. |
 | `rollback` | Rejects the live release, flips to the newest proven one, and runs `checks_after` there. |
 | `recover` | After a kill, finishes the trial or goes back. `deploy`, `rollback` and `prune` recover by themselves. |
-| `prune` | Removes old releases. It keeps the live one, its rollback target, the newest `keep` proven ones, the latest one, and any that a link leads into or through from `shared/`, the live release or the proven ones just listed. |
+| `prune` | Removes old releases. It keeps the live one, its rollback target, the newest `keep` proven ones, the latest one, and any that a link leads into or through from `shared/`, the live release or the proven ones just listed. It also keeps a release that has files of its own at a shared path. |
 | `status` | Shows the live release, its rollback target and the history. It changes nothing. |
 
 | Setting | Default | Meaning |
@@ -63,7 +63,7 @@ Proved, for any history and any results from the disk and the checks:
 | Rollback | The target is the newest release that's proven, on the disk and not live. Apart from releases that it found undecided, `rollback` only rejects the live one, and only if there's a target and the history didn't already say that the site was going back. | That a rollback is carried out is only tested. |
 | The history | No change to it forgets a release, skips its trial or undoes a rejection, and a verdict changes only its own release. A file that can't be read isn't taken for an empty history. | Turning it into JSON and back is only tested. |
 | Recovery | The trial, or the going back, is saved before the link moves, unless a failed trial's rejection can't be saved. Going back isn't marked finished until the checks have run after its flip. Recovery sees work to do whenever a release is undecided, going back is unfinished, or the link is missing and could be restored. It only succeeds when it sees none, and nothing is copied or pruned before then. It only rejects a release that it found undecided. | That each repair does its job, so that recovery ends, is only tested. |
-| Pruning | It never discards the live release or its rollback target, as read just beforehand, or a release that the search for links reported. Discarding a release moves no other folder. | The search, and which of the other releases go, are only tested. |
+| Pruning | It never discards the live release or its rollback target, as read just beforehand, or a release that the search for links, or for files at its shared paths, reported. Discarding a release moves no other folder. | Those searches, and which of the other releases go, are only tested. |
 | Two runs | A run gets an exclusive lock before it changes the site, and takes it only once. | That the lock is held to the end, and keeps others out, is only tested. |
 | The copy | A copied file is never given a set-id or sticky bit. | Its contents, its other permissions, folders, links and noticing a file that changes are only tested. |
 
@@ -75,6 +75,7 @@ The tests:
 - Generated series of commands, kills and hand edits are compared with a plain model.
 - On generated links, pruning has to leave `shared/`, `current` and the releases that are kept for a
   rollback showing the same files.
+- Files that are saved through a shared path have to outlast generated commands and edits.
 - The scripts in test/ run the real program with a real shell, real kills and a large site.
 - The search compares folders by inode, to notice a bind mount. No test makes one, so a folder that's
   moved after the search stands in for it.

@@ -97,6 +97,10 @@ claim before Site.discard(_, number) {
   last Site.is_reached(_, _, asked) returned false and asked == number
 }
 
+claim before Site.discard(_, number) {
+  last Site.find_unshared(_, asked) returned none and asked == number
+}
+
 // A run takes the lock once, so no other run can get in between two of its steps.
 claim before Site.open(_) { Site.open never called }
 

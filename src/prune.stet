@@ -29,6 +29,10 @@ fn prune_release(site: Site, reach: Reach, number: Number) {
     return say("keeping release {number}, since a shared path or a release in use reaches it")
   }
 
+  if site.find_unshared(number) is some(path) {
+    return say("keeping release {number}, since it has files at {path} that aren't in shared/")
+  }
+
   // The search may have been slow, and a person can move the link without the lock.
   if not site.snapshot().is_surplus(number, site.config.keep) { return }
   site.discard(number)

@@ -1,8 +1,8 @@
 import file_details
 import server/scenarios { main_host, run_command, set_disk_fault, start_command, wait, write_file }
 import ./helpers {
-  build, deploy, fail_next, live_version, make_link, names_in, read_through, roll_back, set_keep,
-  version_in, with_site,
+  build, deploy, fail_next, live_version, make_link, names_in, read_through, remove_tree, roll_back,
+  set_keep, version_in, with_site,
 }
 
 with scenarios
@@ -167,5 +167,21 @@ test "uploads aren't pruned with a release that was live before their path was s
     expect read_through("site/current/public/uploads/dog.png") == "dog"
     deploy_many(2)
     expect read_through("site/releases/1/public/uploads/dog.png") == "dog"
+  })
+}
+
+test "a release stays until the files at its shared path have been moved out" {
+  with_site(() => {
+    deploy_many(3)
+    set_keep(1)
+    remove_tree("site/releases/1/public/uploads")
+    own = "site/releases/1/public/{each("uploads", "uploads/dog.png")}"
+    write_file(own, "dog")
+    result = run_command("site prune")
+    expect result.exit_code == 0 and result.stderr.contains("keeping release 1")
+    expect read_through(own) == "dog"
+
+    remove_tree(own)
+    expect run_command("site prune").exit_code == 0 and names_in("site/releases") == ["2", "3"]
   })
 }

@@ -23,6 +23,14 @@ pub fn connect(release: io.Folder, path: SharedPath) {
   release.with_parent(path, (parent, name) => copying.make_link(parent, name, link_target(path)))
 }
 
+// Whether `path` leads to files in the release itself, as when the release is older than that
+// setting, or something replaced its link. What was saved there has no other copy.
+pub fn is_kept_in(release: Path, path: SharedPath) -> Bool {
+  end = system.any_path("{release}/{path}")
+  found = io.stat(end) else return false
+  io.is_within(end, release) and (found.kind != :folder or not io.list_names(end).is_empty())
+}
+
 // A release is two folders below the top of the site.
 fn link_target(path: SharedPath) -> Text { "{"../".repeat(path.count("/") + 2)}shared/{path}" }
 

@@ -15,7 +15,7 @@ import io
 import json
 import system
 import ./checks { Phase, Verdict }
-import ./config { Config }
+import ./config { Config, SharedPath }
 import ./copying
 import ./history { History, Number, Replaced }
 import ./reach { Reach }
@@ -159,6 +159,11 @@ pub fn Site.find_reach(self, in_use: [Number]) -> Reach {
 
 pub fn Site.is_reached(self, reach: Reach, number: Number) -> Bool {
   reach.touches("{@path}/releases/{number}")
+}
+
+// Returns a shared path whose files are in this release, and not in shared/.
+pub fn Site.find_unshared(self, number: Number) -> SharedPath? {
+  @config.shared.first_where(path => shared_paths.is_kept_in("{@path}/releases/{number}", path))
 }
 
 // One rename makes the release disappear, so no folder in releases/ is ever partly removed.
