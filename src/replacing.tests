@@ -1,8 +1,9 @@
 // Another site takes the place of the one that a run has locked, as when a backup is restored.
 import io
+import sim
 import server/scenarios { main_host, run_command, write_file }
 import ./helpers {
-  build, deploy, fail_next, make_link, roll_back, set_keep, start_until_check, version_in,
+  build, deploy, fail_next, make_link, roll_back, set_keep, start_until_check, version_in, visible,
   with_site,
 }
 
@@ -39,5 +40,31 @@ test "a failed trial doesn't go back by another site's history" {
     fail_next("smoke")
     _ = run_command("moved recover")
     expect version_in("moved/current") == "one"
+  })
+}
+
+fn describe(site: Str) -> List<Text> {
+  main_host().run_function(() => visible(site, 3).map(line => Text(line.trim_prefix(site))))
+}
+
+test "whenever a site is replaced, a run changes one site, and by that site's own history" {
+  set_time_limit(120s)
+  with_two_sites(() => {
+    command = each("deploy build", "rollback", "prune")
+    if command != "deploy build" { expect deploy("three") == 0 }
+    if command == "prune" { make_link("releases/1", "site/current") }
+    was = (describe("site"), describe("other"))
+    operation = each(1..=400)
+    (_, replaced) = sim.pause_at_file_operation(
+      operation,
+      1m,
+      () => run_command("site {command}"),
+      _ => replace_site(),
+    )
+    if replaced is none { return }
+    expect operation < 400  // So no operation was left out.
+
+    expect describe("moved") == was.0 or describe("site") == was.1
+    expect version_in("moved/current") != "two" and version_in("moved/releases/1") == "one"
   })
 }
