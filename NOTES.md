@@ -23,6 +23,7 @@
 ## Other rules
 - A second run waits a second for the site, and then gives up with 2. It doesn't queue.
 - Ctrl-C and SIGTERM count as kills. The running check is ended, and the next run recovers.
+- If the site's folder is moved or replaced during a run, the run stops with 2, as if it were killed.
 - A deploy that was killed before its flip is rejected, and isn't resumed.
 - A `rollback` after a killed trial rejects that release without running its checks. If the site was
   already going back, `rollback` only finishes that.

@@ -10,7 +10,14 @@ pub type Phase = before | after  // The flip.
 pub type Verdict = passed | failed(reason: Text)
 
 // Runs the phase's checks in order, in the release's folder, and stops at the first that fails.
-pub fn run(site: Path, config: Config, phase: Phase, number: Number) -> Verdict {
+// `confirm_site` fails if `site` no longer leads to the folder that the checks are about.
+pub fn run<E>(
+  site: Path,
+  config: Config,
+  phase: Phase,
+  number: Number,
+  confirm_site: fn() fails E,
+) -> Verdict {
   // A phase passes only if each of its checks was run, and was seen to exit with 0.
   claim if succeeds and result is :passed {
     every line in if phase == :before { config.checks_before } else { config.checks_after } {
@@ -47,8 +54,10 @@ pub fn run(site: Path, config: Config, phase: Phase, number: Number) -> Verdict 
     :after => config.checks_after
   }
 
+  confirm_site()
   for line in lines {
     status = run_line(line, options, config.check_timeout())
+    confirm_site()
     if status is not :exited(0) {
       return :failed("the check `{line}` {describe(status)} {phase} the flip")
     }

@@ -163,7 +163,8 @@ fn run(path: Path, action: Action) -> Outcome {
     :prune => recover_and_prune(Site.open(path))
     :status => {
       is_busy = site.is_busy(path)
-      io.write_stdout(status.describe(site.read_snapshot(path), is_busy))
+      snapshot = site.read_snapshot(io.Folder.open_to_read(path), path)
+      io.write_stdout(status.describe(snapshot, is_busy))
       :done
     }
   }

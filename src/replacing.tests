@@ -3,9 +3,10 @@ import io
 import sim
 import server/scenarios { main_host, run_command, write_file }
 import ./helpers {
-  build, deploy, fail_next, make_link, roll_back, set_keep, start_until_check, version_in, visible,
-  with_site,
+  build, checks_run, deploy, fail_next, make_link, roll_back, set_keep, start_until_check, states,
+  version_in, visible, with_site,
 }
+import ./history { State }
 
 with scenarios
 
@@ -50,11 +51,11 @@ fn describe(site: Str) -> List<Text> {
 test "whenever a site is replaced, a run changes one site, and by that site's own history" {
   set_time_limit(120s)
   with_two_sites(() => {
-    command = each("deploy build", "rollback", "prune")
+    (command, limit) = each(("deploy build", 500), ("rollback", 150), ("prune", 350))
     if command != "deploy build" { expect deploy("three") == 0 }
     if command == "prune" { make_link("releases/1", "site/current") }
     was = (describe("site"), describe("other"))
-    operation = each(1..=400)
+    operation = each(1..=limit)
     (_, replaced) = sim.pause_at_file_operation(
       operation,
       1m,
@@ -62,9 +63,23 @@ test "whenever a site is replaced, a run changes one site, and by that site's ow
       _ => replace_site(),
     )
     if replaced is none { return }
-    expect operation < 400  // So no operation was left out.
+    expect operation < limit  // So no operation was left out.
 
     expect describe("moved") == was.0 or describe("site") == was.1
     expect version_in("moved/current") != "two" and version_in("moved/releases/1") == "one"
+  })
+}
+
+test "a run stops when its site is replaced, and takes no verdict from that check" {
+  with_two_sites(() => {
+    (check, state) = each(("lint", State.prepared), ("smoke", State.tried))
+    process = start_until_check(check, "site deploy build", exit_code: each(0, 1))
+    replace_site()
+    expect process.wait_for_exit(1m) == 2 and process.stderr().contains("moved or replaced")
+    expect checks_run().last() == "{check} 3"
+
+    move("site", "other")
+    move("moved", "site")
+    expect states() == [:proven, :rejected, state]
   })
 }

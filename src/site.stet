@@ -53,8 +53,9 @@ pub fn Site.open(path: Path) -> Site {
     every folder in ["", ".flip", "releases"] { io.Folder.sync(path: folder) returned _ }
   }
 
-  config = config.load(path)
   top = io.Folder.open_to_edit(path)
+  config = config.load(path)
+  require_in_place(top, path)
   lock = top.lock(lock_wait) catch io.Error { reason: :busy, .. } {
     fail error.other("another run is changing this site")
   }
@@ -70,6 +71,16 @@ pub fn Site.open(path: Path) -> Site {
   Site { config, path, top, lock }
 }
 
+// The lock is on the open folder, and the path may come to lead to another. So whatever was read
+// or run by the path only counts once this has passed.
+fn require_in_place(top: io.Folder, path: Path) {
+  if (top.stat(), io.stat(path)) is (some(held), some(found)) and held.is_same_file(found) {
+    return
+  }
+
+  fail error.other("{path} was moved or replaced during this run")
+}
+
 pub fn is_busy(path: Path) -> Bool {
   _lock = io.Folder.open_to_read(path).lock(0s, shared: true) catch io.Error { reason: :busy, .. } {
     return true
@@ -78,7 +89,7 @@ pub fn is_busy(path: Path) -> Bool {
   false
 }
 
-pub fn Site.snapshot(self) -> Snapshot { read_snapshot(@path) }
+pub fn Site.snapshot(self) -> Snapshot { read_snapshot(@top, @path) }
 
 // Every change to the history goes through here, and is durable when this returns.
 pub fn Site.record(self, change: fn(edit History) fails Replaced) {
@@ -124,7 +135,7 @@ pub fn Site.run_checks(self, phase: Phase, number: Number) -> Verdict {
     checks.run(site: @path, config: @config, phase: phase, number: number) returned :passed
   }
 
-  checks.run(@path, @config, phase, number)
+  checks.run(@path, @config, phase, number, () => require_in_place(@top, @path))
 }
 
 // Makes what the checks wrote in a release durable, since it may not run without that.
@@ -154,16 +165,22 @@ pub fn Site.flip(self, number: Number) {
 pub fn Site.find_reach(self, in_use: [Number]) -> Reach {
   var reach = Reach.find(@path)
   reach.add_releases(@path, in_use)
+  require_in_place(@top, @path)
   reach
 }
 
 pub fn Site.is_reached(self, reach: Reach, number: Number) -> Bool {
-  reach.touches("{@path}/releases/{number}")
+  is_reached = reach.touches("{@path}/releases/{number}")
+  require_in_place(@top, @path)
+  is_reached
 }
 
 // Returns a shared path whose files are in this release, and not in shared/.
 pub fn Site.find_unshared(self, number: Number) -> SharedPath? {
-  @config.shared.first_where(path => shared_paths.is_kept_in("{@path}/releases/{number}", path))
+  release: Path = "{@path}/releases/{number}"
+  found = @config.shared.first_where(path => shared_paths.is_kept_in(release, path))
+  require_in_place(@top, @path)
+  found
 }
 
 // One rename makes the release disappear, so no folder in releases/ is ever partly removed.
@@ -201,8 +218,7 @@ fn make_folders_writable(release: Path) {
 
 // The link is read before the history, since a release is in the history before the link names it.
 // So this also works beside a run that's changing the site.
-pub fn read_snapshot(path: Path) -> Snapshot {
-  top = io.Folder.open_to_read(path)
+pub fn read_snapshot(top: io.Folder, path: Path) -> Snapshot {
   link = read_link(top)
   history = read_history(top)
   folders = release_folder_names(top)
