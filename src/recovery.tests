@@ -1,7 +1,7 @@
 import exec { Script }
 import server/scenarios { kill, main_host, run_command, start_command, wait }
 import ./helpers {
-  build, checks_run, deploy, fail_next, live_version, next_check, remove_tree, roll_back,
+  build, checks_run, deploy, fail_next, live_version, make_link, next_check, remove_tree, roll_back,
   start_until_check, states, with_site,
 }
 import ./history { State }
@@ -124,5 +124,14 @@ test "a failed trial whose rejection couldn't be saved is rejected by the next r
     main_host().edit_disk(disk => disk.free_bytes = 1_000_000)
     expect run_command("site {each("recover", "rollback")}").exit_code == 0
     expect live_version() == "two" and states() == [:proven, :proven, :rejected]
+  })
+}
+
+test "a link that was made by hand, and has lost its folder, is put on the newest proven release" {
+  with_site(() => {
+    for version in ["one", "two"] { expect deploy(version) == 0 }
+    make_link("/here/site/releases/2", "site/current")
+    remove_tree("site/releases/2")
+    expect recover() == 0 and live_version() == "one"
   })
 }
