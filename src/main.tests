@@ -1,7 +1,7 @@
 // These tests run the real main on a simulated machine.
 import file_details
 import server/scenarios { CommandResult, main_host, run_command, write_file }
-import ./helpers { make_link, read_through }
+import ./helpers { make_link, read_through, remove_tree }
 
 with scenarios
 
@@ -68,5 +68,19 @@ test "a folder called current is refused, and not replaced" {
     result = run_command("site {each("status", "recover", "rollback", "prune")}")
     expect result.exit_code == 2 and result.stderr.contains("current isn't a link")
     expect read_through("site/current/app") == "by hand"
+  })
+}
+
+test "how the link is spelled makes no difference to a command, whatever has been lost" {
+  start = each("", "./", "../site/", "/here/site/", "/here/alias/")
+  target = "{start}releases{each("/", "//")}2{each("", "/")}"
+  lost = each("nothing", "releases/1", "releases/2", "releases")
+  with_two_releases(() => {
+    make_link("site", "alias")
+    remove_tree("site/{lost}")
+    make_link("releases/2", "site/current")
+    expected = run_command("site status")
+    make_link(target, "site/current")
+    expect run_command("site status") == expected
   })
 }
