@@ -39,7 +39,8 @@ test "status shows the live release, however the link spells it" {
 test "a link to anything but a release in the history is refused" {
   with_two_releases(() => {
     for folder in ["releases/3", "other/2"] { write_file("site/{folder}/app", "") }
-    make_link(each("releases/3", "other/2", "releases"), "site/current")
+    if each(false, true) { remove_tree("site/releases/2") }
+    make_link(each("releases/3", "other/2", "releases", "lost/2", "releases/2/2"), "site/current")
     result = run_command("site status")
     expect result.exit_code == 2 and result.stderr.contains("isn't a release in the history")
   })

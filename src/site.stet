@@ -267,7 +267,15 @@ fn linked_number(path: Path, target: Str) -> Number? {
   number = try Number.of(try name.to_int())
   if target == release_folder(number) { return number }
 
-  if io.is_same_file("{path}/current", "{path}/releases/{number}") { number } else { none }
+  if leads_to(path, target, "{path}/releases/{number}") { number } else { none }
+}
+
+fn leads_to(site: Path, target: Str, release: Path) -> Bool {
+  spelled = system.any_path(if target.starts_with("/") { target } else { "{site}/{target}" })
+  if io.stat(release)?.kind == :folder { return io.is_same_file(spelled, release) }
+
+  // The folder is lost, so only the names can be compared.
+  io.is_within(spelled, release) and io.is_within(release, spelled)
 }
 
 fn foreign_link(target: Str) -> error.Error {
