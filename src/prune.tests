@@ -75,3 +75,15 @@ test "pruning changes nothing that the site shows, or would after a rollback" (
   prune(site)
   expect in_use.map(path => visible("site/{path}", 4)) == before
 }
+
+test "pruning makes room on a full disk" {
+  site = open_site()
+  link("site/current", "releases/5")
+  Fs.free_bytes = 0
+
+  // A new folder needs a block on a real disk, though not on the fake.
+  Fs.mkdir_above.answer_next(:failed(:full))
+  prune(site)
+  expect io.make_folders("new") fails io.Error { reason: :full, .. }
+  expect io.list_names("site/releases") == ["3", "4", "5"] and io.list_names("site/.flip").size == 1
+}
