@@ -186,7 +186,9 @@ pub fn Site.find_unshared(self, number: Number) -> SharedPath? {
 // One rename makes the release disappear, so no folder in releases/ is ever partly removed.
 pub fn Site.discard(self, number: Number) {
   claim before io.Folder.rename(_, from, _, _, _) { from == "releases/{number}" }
-  claim never uses files except [make_folders_writable, io.Folder.make_folders, io.Folder.rename]
+
+  // Nothing is made or written, so this works on a full disk.
+  claim never uses files except [make_folders_writable, io.Folder.rename]
 
   make_folders_writable("{@path}/releases/{number}")
   @top.make_folders(trash_folder)
