@@ -79,7 +79,7 @@ test "a release that can't be pruned doesn't hold up the others" {
   with_site(() => {
     deploy_many(4)
     set_keep(1)
-    write_file("site/.flip/trash/1/in_the_way", "")
+    write_file("site/.flip/trash-1/in_the_way", "")
     expect run_command("site prune").exit_code == 2 and names_in("site/releases") == ["1", "3", "4"]
   })
 }
@@ -183,5 +183,18 @@ test "a release stays until the files at its shared path have been moved out" {
 
     remove_tree(own)
     expect run_command("site prune").exit_code == 0 and names_in("site/releases") == ["2", "3"]
+  })
+}
+
+test "leftovers that can't be removed don't hold up the rest" {
+  with_site(() => {
+    deploy_many(1)
+    for name in ["incoming", "trash/7", "trash-8", "trash-9"] {
+      write_file("site/.flip/{name}/app", "")
+    }
+
+    main_host().run_function(() => file_details.chmod("site/.flip/trash-8", 0o555))
+    expect run_command("site prune").exit_code == 2
+    expect names_in("site/.flip") == ["history.json", "trash-8"]
   })
 }

@@ -7,7 +7,7 @@
 //     .flip/history.json
 //     .flip/incoming/     the release that's being copied
 //     .flip/next          the link that's about to replace current
-//     .flip/trash/        releases that are being removed
+//     .flip/trash-3/      a release that's being removed
 import error
 import file_details
 import file_trees
@@ -25,7 +25,7 @@ import ./snapshot { Snapshot }
 const link_name = "current"
 const history_file = ".flip/history.json"
 const incoming_folder = ".flip/incoming"
-const trash_folder = ".flip/trash"
+const trash_prefix = ".flip/trash"
 
 // This is long enough to outlast a `status`. A run doesn't queue behind another deploy, since the
 // site would no longer be as its operator last saw it.
@@ -191,17 +191,26 @@ pub fn Site.discard(self, number: Number) {
   claim never uses files except [make_folders_writable, io.Folder.rename]
 
   make_folders_writable("{@path}/releases/{number}")
-  @top.make_folders(trash_folder)
-  @top.rename(release_folder(number), "{trash_folder}/{number}")
+  @top.rename(release_folder(number), "{trash_prefix}-{number}")
 }
 
 // This also removes what a killed run left. It removes links, and not what they lead to.
 pub fn Site.empty_trash(self) {
-  claim before io.Folder.remove_tree(_, path, _) { path is ".flip/incoming" | ".flip/trash" }
-  claim never uses files except [io.Folder.remove_tree]
+  claim before io.Folder.remove_tree(_, path, _) {
+    path == ".flip/incoming" or path.starts_with(".flip/trash")
+  }
 
-  @top.remove_tree(incoming_folder)
-  @top.remove_tree(trash_folder)
+  claim never uses files except [files.read, io.Folder.remove_tree]
+
+  var failure: io.Error? = none
+  for name in @top.list_names(".flip") {
+    path = ".flip/{name}"
+    if path == incoming_folder or path.starts_with(trash_prefix) {
+      @top.remove_tree(path) catch e { failure = e }  // The rest can still go.
+    }
+  }
+
+  if failure is some(e) { fail e }
 }
 
 // A check may have left read-only folders, as Go's module cache does, and those can't be emptied.
