@@ -42,6 +42,12 @@ claim before Site.flip(_, number) {
       and (seen.live == number or seen.rollback_target() == number))
 }
 
+// The history that a flip goes by was read after any rejection, so it can't be out of date.
+claim before Site.flip(_, number) {
+  has_just_passed(:before, number)
+    or (after History.reject(_, _, _) returned _ { Site.snapshot returned _ })
+}
+
 // A history that's saved has every release and every rejection of the one that was just read.
 claim before json.encode<History>(now) {
   last site.read_history returned was
@@ -91,6 +97,12 @@ claim before prune.prune(_) { deploy.recover returned _ }
 // Pruning spares the live release, its rollback target and what a shared path reaches.
 claim before Site.discard(_, number) {
   last Site.snapshot returned seen and seen.live != number and seen.rollback_target() != number
+}
+
+// The link is read again after the searches, since they may be slow.
+claim before Site.discard(_, _) {
+  (after Site.find_reach(_, _) returned _ { Site.snapshot returned _ })
+    and (after Site.is_reached(_, _, _) returned _ { Site.snapshot returned _ })
 }
 
 claim before Site.discard(_, number) {
