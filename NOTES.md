@@ -8,7 +8,25 @@
   rollback would return to the release that the first one fled.
 - **What does it mean when someone moves the link by hand?** It's taken as a fact, and not as a
   verdict: no release is rejected for it. So after a move from 5 to 3, release 5 is still the newest
-  proven one, and the next rollback or failed deploy goes there. `status` shows that.
+  proven one, and the next rollback or failed deploy goes there. `status` shows that. And a link
+  that's moved to a rejected or unchecked release stays there, with `recover` exiting with 0. The
+  alternative is for recovery to go back from it.
+- **Should a release go live if a shared path no longer leads into `shared/`?** It does, whether a
+  check replaced the link or the site went back to a release from before that setting. It then
+  doesn't show the shared files, and saves new ones in its own folder. Only pruning notices. The
+  alternatives are to reject the release, or to make the link again before each flip.
+- **Should a full disk stop a rollback or a prune?** `rollback` is refused, since it can't save its
+  rejection. `prune` works, unless a killed or failed run has left something to recover, which also
+  needs a save. Then room has to be made by hand. The alternative is to keep some space in reserve.
+- **Should a damaged release be noticed?** A rollback goes to a release that someone has emptied,
+  and a file that leaves the build during the copy is left out. Only the team's checks can tell. The
+  alternative is to keep a list of each release's files, and compare it before a flip.
+- **Should a lost output reject a release?** Checks print straight to the command's output. If that
+  closes, as after `| head`, a check that prints is killed by SIGPIPE, and has failed. That includes
+  a restart on the way back. The alternative is to pass their output on, and drop it once that
+  fails.
+- **Should a check that hangs during recovery hold up a deploy?** It does, with no time limit by
+  default, even if the new release is the cure. Setting `check_timeout_seconds` gets past it.
 
 ## Rules that must always hold
 1. Once there is a `current` link, it names one complete release, whenever the command is killed.
@@ -16,24 +34,26 @@
 3. Rollback picks the newest proven release, and never one that was rejected. A rejection is final.
 4. After a kill, the next run finishes the trial or goes back. It never goes back twice for one
    request.
-5. Pruning never removes the live release, its rollback target, or anything that's reached through
-   a shared path.
+5. Pruning never removes the live release, its rollback target, a release that they link to, or
+   anything that's reached through a shared path.
 6. Two runs never change a site at the same time.
 
 ## Other rules
 - A second run waits a second for the site, and then gives up with 2. It doesn't queue.
 - Ctrl-C and SIGTERM count as kills. The running check is ended, and the next run recovers.
-- If the site's folder is moved or replaced during a run, the run stops with 2, as if it were killed.
+- If the site's folder is moved or replaced during a run, the run stops with 2, as if it were
+  killed.
 - A deploy that was killed before its flip is rejected, and isn't resumed.
 - A `rollback` after a killed trial rejects that release without running its checks. If the site was
   already going back, `rollback` only finishes that.
 - A proven release that fails `checks_after` when the site goes back to it stays proven and live, so
   that an outage elsewhere can't get every release rejected.
 - A `rollback` with no target is refused, even after a killed trial, which it leaves for `recover`.
-- A release fails its trial if the link doesn't name it when its checks end. A link that's moved away
-  and back during them isn't noticed.
+- A release fails its trial if the link doesn't name it when its checks end. A link that's moved
+  away and back during them isn't noticed.
 - What `checks_before` write in a release is synced before the flip. What checks write elsewhere, or
   after the flip, isn't.
+- Checks have no input and no terminal, so one that asks for a password fails.
 - A check that can't be started has failed. What a check leaves running when it exits keeps running.
 - If a failed trial's rejection can't be saved, as on a full disk, the link still goes back. A
   `rollback` that can't save its rejection doesn't move the link.
@@ -42,10 +62,11 @@
   is refused. An existing site that another tool laid out isn't adopted.
 - A folder in `releases/` that the history doesn't have is never replaced or pruned.
 - A release is *in use* if it's live, the rollback target, or one of the newest `keep` proven ones.
-  Pruning follows the links in those, but doesn't search folders outside the releases for more.
+  Pruning follows the links in those. It doesn't look for more in folders outside the releases, or
+  in the rest of a release that's only kept for another's sake.
 - Nothing is pruned while a folder can't be read that `shared/` leads to, or that's in a release in
-  use. A deploy then warns, and still exits with 0. A link that's made or moved during a prune may be
-  missed.
+  use. A deploy then warns, and still exits with 0. A link that's made or moved during a prune may
+  be missed.
 - A release isn't pruned while a folder in it can't be listed, since a shared folder may be mounted
   from there. The other releases are still pruned, and the run warns or exits as above.
 - A release has files of its own at a shared path if it's older than that setting, or if a check or
@@ -57,4 +78,5 @@
   isn't noticed, so let the build finish first.
 - A release counts as complete while its folder exists. Edits that others make in it aren't noticed.
 - To bring back a rejected release, deploy its folder. It gets a new number and a new trial.
+- `status` doesn't read `flip.json`, so on a folder that isn't a site it shows `live: none`.
 - `.flip/` belongs to the program, which removes its leftovers there without looking for links.

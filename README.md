@@ -33,7 +33,7 @@ flip site status
 | `deploy BUILD` | Copies the build (*prepared*), runs `checks_before` (*tried*), flips, and runs `checks_after` (*proven*). A failed check makes it *rejected*. If it succeeds, it prunes. |
 | `rollback` | Rejects the live release, flips to the newest proven one, and runs `checks_after` there. |
 | `recover` | After a kill, finishes the trial or goes back. `deploy`, `rollback` and `prune` recover by themselves. |
-| `prune` | Removes old releases. It keeps the live one, its rollback target, the newest `keep` proven ones, the latest one, and any that a link leads into or through from `shared/`, the live release or the proven ones just listed. It also keeps a release that has files of its own at a shared path. |
+| `prune` | Removes old releases. It keeps the live one, its rollback target, the newest `keep` proven ones, and any that a link in those or in `shared/` leads into or through. It also keeps the latest one, and any that has files of its own at a shared path. |
 | `status` | Shows the live release, its rollback target and the history. It changes nothing. |
 
 | Setting | Default | Meaning |
@@ -57,28 +57,30 @@ Proved, for any history and any results from the disk and the checks:
 
 | About | What's proved | Where the proof stops |
 |-|-|-|
-| The link | It's only flipped to a release whose `checks_before` have just passed, to the rollback target, or to the proven release that it already names. The flip first finds that release's folder. A new release is synced after those checks, and before it's marked tried. | That the copy is complete, and that nothing but a flip touches the link, are only tested. |
+| The link | It's only flipped to a release whose `checks_before` have just passed, to the rollback target, or to the proven release that it already names, by a history that was read after any rejection. The flip first finds that release's folder. A new release is synced after those checks, and before it's marked tried. | That the copy is complete, and that nothing but a flip touches the link, are only tested. |
 | Checks | A release is marked tried, or proven, only when each of its checks for that step has just exited with 0, having been started by `/bin/sh` in that release's folder. A step only fails if one of its checks did. | Their order, their variables and their time limit are only tested. |
 | Passing while live | `checks_after` start only once the link was flipped to their release, or was read and named it. A release is proven only if the link was read again after them, and still named it. | The link isn't watched in between. |
 | Rollback | The target is the newest release that's proven, on the disk and not live. Apart from releases that it found undecided, `rollback` only rejects the live one, and only if there's a target and the history didn't already say that the site was going back. | That a rollback is carried out is only tested. |
 | The history | No change to it forgets a release, skips its trial or undoes a rejection, and a verdict changes only its own release. A file that can't be read isn't taken for an empty history. | Turning it into JSON and back is only tested. |
 | Recovery | The trial, or the going back, is saved before the link moves, unless a failed trial's rejection can't be saved. Going back isn't marked finished until the checks have run after its flip. Recovery sees work to do whenever a release is undecided, going back is unfinished, or the link is missing and could be restored. It only succeeds when it sees none, and nothing is copied or pruned before then. It only rejects a release that it found undecided. | That each repair does its job, so that recovery ends, is only tested. |
-| Pruning | It never discards the live release or its rollback target, as read just beforehand, or a release that the search for links, or for files at its shared paths, reported. Discarding a release moves no other folder. | Those searches, and which of the other releases go, are only tested. |
+| Pruning | It never discards the live release or its rollback target, as read after the search for links, or a release that the search for links, or for files at its shared paths, reported. Discarding a release moves no other folder. | Those searches, and which of the other releases go, are only tested. |
 | Two runs | A run gets an exclusive lock before it changes the site, and takes it only once. | That the lock is held to the end, and keeps others out, is only tested. |
 | The copy | A copied file is never given a set-id or sticky bit. | Its contents, its other permissions, folders, links and noticing a file that changes are only tested. |
 
 All of these rely on reading the link, the folders and the settings correctly, which is only tested.
+So are the exit codes, and that a failed deploy rejects only its own release.
 
 The tests:
 - Deploy, rollback, recovery and pruning run on a simulated disk, with a kill, a power cut or a disk
-  error at each file operation, and two commands run at once.
+  error at each file operation, and two commands run at once. The site is also replaced by another
+  at each file operation.
 - Generated series of commands, kills and hand edits are compared with a plain model.
 - On generated links, pruning has to leave `shared/`, `current` and the releases that are kept for a
   rollback showing the same files.
 - Files that are saved through a shared path have to outlast generated commands and edits.
 - The scripts in test/ run the real program with a real shell, real kills and a large site.
-- The search compares folders by inode, to notice a bind mount. No test makes one, so a folder that's
-  moved after the search stands in for it.
+- The search compares folders by inode, to notice a bind mount. No test makes one, so a folder
+  that's moved after the search stands in for it.
 
-Checked at run time: the settings, the numbering in a saved history, and that a release is in the
-right state for each change to it.
+Checked at run time: the settings, the numbering in a saved history, that a release is in the right
+state for each change to it, and that the site's path still leads to the folder that was locked.
