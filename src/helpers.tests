@@ -104,6 +104,10 @@ pub fn remove_tree(path: Str) {
   main_host().run_function(() => io.remove_tree(system.any_path(path)))
 }
 
+pub fn make_folder(path: Str) {
+  main_host().run_function(() => io.make_folders(system.any_path(path)))
+}
+
 pub fn set_keep(count: Int) {
   write_file("site/flip.json", config.replace("\{", "\{\"keep\": {count},"))
 }
