@@ -1,0 +1,154 @@
+// Crosses what may be at a shared path with each way for a release to become live.
+import server/scenarios { kill, main_host, run_command, start_command, write_file }
+import ./helpers {
+  build, checks_run, deploy, fail_next, live_version, make_folder, make_link, remove_tree,
+  start_until_check, states, visible, with_site,
+}
+
+with scenarios
+
+type Standing = connected | vacant | cut
+
+table Layout             | standing: Standing {
+  as_deployed            | :connected
+  absolute_link          | :connected
+  parent_links_to_shared | :connected
+  shared_links_here      | :connected
+  nothing                | :vacant
+  no_parent              | :vacant
+  empty_folder           | :vacant
+  empty_file             | :cut
+  hidden_file            | :cut
+  folder_in_folder       | :cut
+  dangling_link          | :cut
+  link_to_itself         | :cut
+  link_to_empty_folder   | :cut
+  link_to_other_shared   | :cut
+  parent_is_file         | :cut
+  parent_links_out       | :cut
+  parent_links_to_empty  | :cut
+  shared_is_gone         | :cut
+}
+
+fn arrange(layout: Layout, number: Int) {
+  parent = "site/releases/{number}/public"
+  path = "{parent}/uploads"
+  if layout is not :as_deployed | :shared_is_gone { remove_tree(path) }
+  make_folder("outside/public/uploads")
+  match layout {
+    :as_deployed | :nothing => {}
+    :absolute_link => make_link("/here/site/shared/public/uploads", path)
+    :parent_links_to_shared => make_link("../../shared/public", parent)
+    :shared_links_here => {
+      make_folder(path)
+      make_link("/here/{path}", "site/shared/public/uploads")
+    }
+    :no_parent => remove_tree(parent)
+    :empty_folder => make_folder(path)
+    :empty_file => write_file(path, "")
+    :hidden_file => write_file("{path}/.keep", "")
+    :folder_in_folder => make_folder("{path}/2027")
+    :dangling_link => make_link("nowhere", path)
+    :link_to_itself => make_link("uploads", path)
+    :link_to_empty_folder => make_link("/here/outside/public/uploads", path)
+    :link_to_other_shared => make_link("/here/site/shared/public", path)
+    :parent_is_file => {
+      remove_tree(parent)
+      write_file(parent, "")
+    }
+    :parent_links_out => make_link("/here/outside", parent)
+    :parent_links_to_empty => make_link("/here/outside/public", parent)
+    :shared_is_gone => remove_tree("site/shared/public/uploads")
+  }
+}
+
+fn describe(path: Str) -> List<Text> {
+  main_host().run_function(() => visible(path, 3).map(line => Text(line.trim_prefix(path))))
+}
+
+fn shows_shared_files() -> Bool {
+  kept = describe("site/shared/public/uploads")
+  not kept.is_empty() and describe("site/current/public/uploads") == kept
+}
+
+type Stage = before_flip | after_flip | after_kill
+
+test "a release is proven exactly if it shows the shared files" {
+  layout = each(Layout.all)
+  stage = each(Stage.all)
+  with_site(() => {
+    expect deploy("one") == 0
+    build("two")
+    check = if stage == :before_flip { "unit" } else { "smoke" }
+    var process = start_until_check(check, "site deploy build")
+    arrange(layout, 2)
+    if stage == :after_kill {
+      kill()
+      process = start_command("site recover")
+    }
+
+    exit_code = process.wait_for_exit(1m)
+    if layout.standing == :connected {
+      expect exit_code == 0 and states() == [:proven, :proven] and shows_shared_files()
+      return
+    }
+
+    expect states() == [:proven, :rejected] and live_version() == "one"
+    expect run_command("site status").stdout.contains("public/uploads")
+    expect checks_run().has("smoke 2") == (stage != :before_flip)
+    expect exit_code == if layout == :shared_is_gone and stage != :before_flip { 3 } else { 1 }
+  })
+}
+
+table Cause       | command: Str   | exit_code: Int {
+  rollback        | "rollback"     | 0
+  failed_trial    | "deploy build" | 1
+  killed_trial    | "recover"      | 1
+  killed_rollback | "prune"        | 0
+  abandoned_trial | "recover"      | 0
+  lost_link       | "recover"      | 0
+}
+
+// Leaves the site so that the cause's command goes back to release 1.
+fn bring_about(cause: Cause) {
+  expect deploy("one") == 0
+  build("two")
+  match cause {
+    :rollback => expect deploy("two") == 0
+    :failed_trial => fail_next("smoke")
+    :killed_trial | :abandoned_trial => {
+      _ = start_until_check("smoke", "site deploy build")
+      kill()
+      if cause == :killed_trial {
+        fail_next("smoke")
+      } else {
+        make_link("releases/1", "site/current")
+      }
+    }
+    :killed_rollback => {
+      expect deploy("two") == 0
+      _ = start_until_check("smoke", "site rollback")
+      kill()
+    }
+    :lost_link => remove_tree("site/current")
+  }
+}
+
+test "going back shows the shared files or says why not, and only fills a vacant path" {
+  layout = each(Layout.all)
+  cause = each(Cause.all)
+  with_site(() => {
+    bring_about(cause)
+    arrange(layout, 1)
+    outside = (describe("outside"), describe("site/shared"))
+    release = describe("site/releases/1")
+    result = run_command("site {cause.command}")
+    expect live_version() == "one" and states()[0] == :proven and checks_run().last() == "smoke 1"
+    expect (describe("outside"), describe("site/shared")) == outside
+    if layout.standing != :vacant { expect describe("site/releases/1") == release }
+
+    expect shows_shared_files() == (layout.standing != :cut)
+    expect result.exit_code == if layout.standing == :cut { 3 } else { cause.exit_code }
+    expect result.stderr.contains("public/uploads") == (layout.standing == :cut)
+  })
+}
