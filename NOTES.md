@@ -11,10 +11,6 @@
   proven one, and the next rollback or failed deploy goes there. `status` shows that. And a link
   that's moved to a rejected or unchecked release stays there, with `recover` exiting with 0. The
   alternative is for recovery to go back from it.
-- **Should a release go live if a shared path no longer leads into `shared/`?** It does, whether a
-  check replaced the link or the site went back to a release from before that setting. It then
-  doesn't show the shared files, and saves new ones in its own folder. Only pruning notices. The
-  alternatives are to reject the release, or to make the link again before each flip.
 - **Should a full disk stop a rollback or a prune?** `rollback` is refused, since it can't save its
   rejection. `prune` works, unless a killed or failed run has left something to recover, which also
   needs a save. Then room has to be made by hand. The alternative is to keep some space in reserve.
@@ -30,13 +26,16 @@
 
 ## Rules that must always hold
 1. Once there is a `current` link, it names one complete release, whenever the command is killed.
-2. A release is proven only if it passed the team's checks, both before the flip and while live.
+2. A release is proven only if it passed the team's checks, and its shared paths were connected,
+   both before the flip and while it was live.
 3. Rollback picks the newest proven release, and never one that was rejected. A rejection is final.
 4. After a kill, the next run finishes the trial or goes back. It never goes back twice for one
    request.
 5. Pruning never removes the live release, its rollback target, a release that they link to, or
    anything that's reached through a shared path.
 6. Two runs never change a site at the same time.
+7. Connecting a path on the way back never removes or overwrites a file, and changes nothing outside
+   that release.
 
 ## Other rules
 - A second run waits a second for the site, and then gives up with 2. It doesn't queue.
@@ -48,6 +47,11 @@
   already going back, `rollback` only finishes that.
 - A proven release that fails `checks_after` when the site goes back to it stays proven and live, so
   that an outage elsewhere can't get every release rejected.
+- A shared path that can't be followed, as after a loop of links or a disk error, isn't connected.
+- Connecting on the way back follows no link, so a path is left alone if a folder above it is a
+  link. If its name in `shared/` has gone, the link is still made, and works once that's restored.
+- Shared paths are only tested in a trial and on the way back. A `recover` with nothing to finish
+  doesn't test them.
 - A `rollback` with no target is refused, even after a killed trial, which it leaves for `recover`.
 - A release fails its trial if the link doesn't name it when its checks end. A link that's moved
   away and back during them isn't noticed.

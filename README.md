@@ -48,7 +48,16 @@ flip site status
 | 0 | It's done. |
 | 1 | The release on trial was rejected, and isn't live. |
 | 2 | The command was refused, or a file operation failed. `status` says whether the site needs recovery. |
-| 3 | The live release failed its checks: either the one that it went back to, or one with no proven release behind it. |
+| 3 | The release that it went back to failed its checks or has an unconnected shared path, or there was no proven release to go back to. |
+
+### Shared paths
+A shared path is *connected* if it leads to the same existing file or folder as its name in
+`shared/` does. A release on trial is rejected unless they're all connected once `checks_before`
+pass, and again once `checks_after` pass.
+
+Before the site goes back to a proven release, each shared path is connected where that release has
+nothing or an empty folder. Anything else is left there. If a path is still unconnected after the
+checks, the release stays live and proven, and the command names the path and exits with 3.
 
 NOTES.md has the finer rules.
 

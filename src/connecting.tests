@@ -1,7 +1,8 @@
-import server/scenarios { run_command, write_file }
+import file_details
+import server/scenarios { kill, main_host, run_command, write_file }
 import ./helpers {
-  build, checks_run, deploy, live_version, make_folder, names_in, read_through, remove_tree,
-  roll_back, set_keep, start_until_check, states, with_site,
+  build, checks_run, deploy, live_version, make_folder, make_link, names_in, read_through,
+  remove_tree, roll_back, set_keep, start_until_check, states, with_site,
 }
 
 with scenarios
@@ -69,5 +70,36 @@ test "a rollback keeps the release's own files at its shared paths, and names ea
     for name in [".env", "secrets"] {
       expect result.stderr.contains(name) and read_through("site/current/{name}") == "old"
     }
+  })
+}
+
+test "a path that can't be connected doesn't stop a rollback" {
+  with_site(() => {
+    for version in ["one", "two", "three"] { expect deploy(version) == 0 }
+    remove_tree("site/releases/2/public/uploads")
+    main_host().run_function(() => file_details.chmod("site/releases/2/public", 0o555))
+    expect roll_back() == 3 and live_version() == "two"
+    expect states() == [:proven, :proven, :rejected]
+  })
+}
+
+test "on the way back, a path is connected before the checks and tested after them" {
+  with_site(() => {
+    expect deploy("one") == 0 and deploy("two") == 0
+    remove_tree("site/releases/1/public/uploads")
+    process = start_until_check("smoke", "site rollback", exit_code: each(0, 1))
+    expect read_through("site/current/public/uploads/cat.png") == "cat"
+    remove_tree("site/releases/1/public/uploads")
+    expect process.wait_for_exit(1m) == 3 and process.stderr().contains("public/uploads")
+  })
+}
+
+test "a deploy goes on after a recovery that leaves a path unconnected" {
+  with_site(() => {
+    expect deploy("one") == 0 and deploy("two") == 0
+    make_link("../lib", "site/releases/1/public/uploads")
+    _ = start_until_check("smoke", "site rollback")
+    kill()
+    expect deploy("three") == 0 and states() == [:proven, :rejected, :proven]
   })
 }

@@ -2,7 +2,7 @@
 import error
 import io
 import system
-import ./checks { Verdict }
+import ./checks { Phase, Verdict }
 import ./history { History, Number }
 import ./progress { say }
 import ./site { Site }
@@ -12,13 +12,13 @@ const interrupted = "its deploy was interrupted"
 pub table Outcome | exit_code: u8 {
   done            | 0
   rejected        | 1  // The new release was rejected, and isn't live.
-  unhealthy       | 3  // The live release failed its checks, and has to be looked at.
+  unhealthy       | 3  // The live release has to be looked at.
 }
 
 pub fn deploy(site: Site, build: Path) -> Outcome {
   _ = recover(site)  // Even an unhealthy site gets the new release, which may be the cure.
   number = prepare(site, build)
-  if site.run_checks(:before, number) is :failed(reason) {
+  if judge(site, :before, number) is :failed(reason) {
     reject(site, number, reason)
     return :rejected
   }
@@ -108,7 +108,7 @@ fn prepare(site: Site, build: Path) -> Number {
 
 // Proves the live release, or else rejects it and goes back.
 fn finish_trial(site: Site, number: Number) -> Outcome {
-  :failed(reason) = judge(site, number) else {
+  :failed(reason) = judge(site, :after, number) else {
     site.record((edit history) => history.mark_proven(number))
     say("release {number} is proven")
     return :done
@@ -124,13 +124,17 @@ fn finish_trial(site: Site, number: Number) -> Outcome {
   if finish_going_back(site) == :done { :rejected } else { :unhealthy }
 }
 
-fn judge(site: Site, number: Number) -> Verdict {
-  verdict = site.run_checks(:after, number)
-  if verdict is :passed and site.snapshot().live != number {
+// Gives the verdict on one half of a trial.
+fn judge(site: Site, phase: Phase, number: Number) -> Verdict {
+  if site.run_checks(phase, number) is :failed(reason) { return :failed(reason) }
+  unconnected = site.find_unconnected(number)
+  if phase == :after and site.snapshot().live != number {
     return :failed("it stopped being live during its checks")
   }
 
-  verdict
+  if unconnected.is_empty() { return :passed }
+  reasons = unconnected.map(path => "the shared path {path} wasn't connected {phase} the flip")
+  :failed(reasons.join(", and "))
 }
 
 fn reject(site: Site, number: Number, reason: Str) {
@@ -163,11 +167,20 @@ fn return_to_proven(site: Site) -> Outcome {
     return :unhealthy
   }
 
+  site.reconnect(target)
   site.flip(target)
   say("went back to release {target}")
-  :failed(reason) = site.run_checks(:after, target) else return :done
-  say("release {target} stays live, but {system.unquoted_line(reason)}")
-  :unhealthy
+  verdict = site.run_checks(:after, target)
+  if verdict is :failed(reason) {
+    say("release {target} stays live, but {system.unquoted_line(reason)}")
+  }
+
+  unconnected = site.find_unconnected(target)
+  for path in unconnected {
+    say("release {target} stays live, but the shared path {path} isn't connected")
+  }
+
+  if verdict is :passed and unconnected.is_empty() { :done } else { :unhealthy }
 }
 
 fn say_rejected(number: Number, reason: Str) {

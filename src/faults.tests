@@ -4,8 +4,8 @@ import io
 import sim
 import server/scenarios { check_concurrent, kill, main_host, power_loss, run_command }
 import ./helpers {
-  build, checks_run, remove_tree, deploy, live_version, make_link, set_keep, names_in, read_through,
-  states, version_in, start_until_check, with_site,
+  build, checks_run, remove_tree, deploy, live_version, make_folder, make_link, set_keep, names_in,
+  read_through, states, version_in, start_until_check, with_site,
 }
 
 with scenarios
@@ -62,6 +62,19 @@ test "whatever fails in a rollback, the site goes back one release or none" {
     } else {
       expect live_version() == "two" and states() == [:proven, :proven, :rejected]
     }
+  })
+}
+
+test "whatever fails in connecting on the way back, the link lasts or a run has named the path" {
+  with_site(() => {
+    expect deploy("one") == 0 and deploy("two") == 0
+    remove_tree("site/releases/1/public")
+    if each(false, true) { make_folder("site/releases/1/public/uploads") }
+    said = simulate(() => run_command("site rollback")).stderr + run_command("site recover").stderr
+    power_loss()
+    expect live_version() == if states() == [:proven, :rejected] { "one" } else { "two" }
+    expect read_through("site/current/public/uploads/cat.png") == "cat"
+      or said.contains("can't connect")
   })
 }
 

@@ -125,6 +125,7 @@ claim never uses files except [
   Site.stage,
   Site.install,
   Site.run_checks,
+  Site.reconnect,
   Site.sync_release,
   Site.flip,
   Site.discard,

@@ -162,8 +162,8 @@ test "uploads aren't pruned with a release that was live before their path was s
     write_file("site/flip.json", "\{}")
     deploy_many(1)
     set_keep(1)
-    expect deploy("2") == 0 and roll_back() == 0
     write_file("site/releases/1/public/uploads/dog.png", "dog")
+    expect deploy("2") == 0 and roll_back() == 3
     expect read_through("site/current/public/uploads/dog.png") == "dog"
     deploy_many(2)
     expect read_through("site/releases/1/public/uploads/dog.png") == "dog"

@@ -1,9 +1,11 @@
 // The paths that outlive releases. Each is kept in the site's shared/, and a release has a link.
 import error
+import file_details
 import io
 import system
 import ./config { SharedPath }
 import ./copying
+import ./history { Number }
 
 // A missing path isn't made, since it may be a secret that nobody has written yet, or a disk that
 // isn't mounted.
@@ -15,12 +17,32 @@ pub fn require_all(site: Path, paths: [SharedPath]) {
   }
 }
 
+// Whether `path` in this release leads to the same existing file or folder as it does in shared/.
+pub fn is_connected(site: Path, number: Number, path: SharedPath) -> Bool {
+  io.is_same_file(
+    system.any_path("{site}/releases/{number}/{path}"),
+    system.any_path("{site}/shared/{path}"),
+  )
+}
+
 // Replaces whatever the build has at `path`. No link in the build is followed on the way there.
-// The new link is relative, so that the site can be moved.
 pub fn connect(release: io.Folder, path: SharedPath) {
   if path.cut_last('/') is (parent, some(_)) { release.make_folders(parent, durable: false) }
   release.remove_tree(path, durable: false)
-  release.with_parent(path, (parent, name) => copying.make_link(parent, name, link_target(path)))
+  link_to_shared(release, path)
+}
+
+// Like `connect`, but it leaves anything other than an empty folder as it is.
+pub fn connect_if_vacant(release: io.Folder, path: SharedPath) {
+  if path.cut_last('/') is (parent, some(_)) { release.make_folders(parent) }
+  _ = release.remove_folder_if_empty(path, durable: false)
+  if file_details.metadata_in(release, path) is none { link_to_shared(release, path) }
+}
+
+// Makes the link at `path` durable, unless it's beyond where `connect_if_vacant` can make one.
+pub fn sync_link(release: io.Folder, path: SharedPath) {
+  folder = if path.cut_last('/') is (parent, some(_)) { parent } else { "" }
+  release.sync(folder) catch io.Error { reason: :link | :not_folder, .. } {}
 }
 
 // Whether `path` leads to files in the release itself, as when the release is older than that
@@ -31,7 +53,11 @@ pub fn is_kept_in(release: Path, path: SharedPath) -> Bool {
   io.is_within(end, release) and (found.kind != :folder or not io.list_names(end).is_empty())
 }
 
-// A release is two folders below the top of the site.
+fn link_to_shared(release: io.Folder, path: SharedPath) {
+  release.with_parent(path, (parent, name) => copying.make_link(parent, name, link_target(path)))
+}
+
+// The link is relative, so that the site can be moved. A release is two folders below its top.
 fn link_target(path: SharedPath) -> Text { "{"../".repeat(path.count("/") + 2)}shared/{path}" }
 
 expect link_target(".env") == "../../shared/.env"

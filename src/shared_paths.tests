@@ -1,5 +1,5 @@
 // Crosses what may be at a shared path with each way for a release to become live.
-import server/scenarios { kill, main_host, run_command, start_command, write_file }
+import server/scenarios { HostProcess, kill, main_host, run_command, start_command, write_file }
 import ./helpers {
   build, checks_run, deploy, fail_next, live_version, make_folder, make_link, remove_tree,
   start_until_check, states, visible, with_site,
@@ -109,13 +109,17 @@ table Cause       | command: Str   | exit_code: Int {
   lost_link       | "recover"      | 0
 }
 
-// Leaves the site so that the cause's command goes back to release 1.
-fn bring_about(cause: Cause) {
+// Runs a command that goes back to release 1, and calls `first` before it gets that far.
+fn go_back(cause: Cause, first: fn()) -> HostProcess {
   expect deploy("one") == 0
   build("two")
   match cause {
     :rollback => expect deploy("two") == 0
-    :failed_trial => fail_next("smoke")
+    :failed_trial => {
+      process = start_until_check("smoke", "site {cause.command}", exit_code: 1)
+      first()
+      return process
+    }
     :killed_trial | :abandoned_trial => {
       _ = start_until_check("smoke", "site deploy build")
       kill()
@@ -132,23 +136,29 @@ fn bring_about(cause: Cause) {
     }
     :lost_link => remove_tree("site/current")
   }
+
+  first()
+  start_command("site {cause.command}")
 }
 
 test "going back shows the shared files or says why not, and only fills a vacant path" {
   layout = each(Layout.all)
   cause = each(Cause.all)
   with_site(() => {
-    bring_about(cause)
-    arrange(layout, 1)
-    outside = (describe("outside"), describe("site/shared"))
-    release = describe("site/releases/1")
-    result = run_command("site {cause.command}")
+    var outside = (List<Text>(), List<Text>()), release = List<Text>()
+    process = go_back(cause, () => {
+      arrange(layout, 1)
+      outside = (describe("outside"), describe("site/shared"))
+      release = describe("site/releases/1")
+    })
+
+    exit_code = process.wait_for_exit(1m)
     expect live_version() == "one" and states()[0] == :proven and checks_run().last() == "smoke 1"
     expect (describe("outside"), describe("site/shared")) == outside
     if layout.standing != :vacant { expect describe("site/releases/1") == release }
 
     expect shows_shared_files() == (layout.standing != :cut)
-    expect result.exit_code == if layout.standing == :cut { 3 } else { cause.exit_code }
-    expect result.stderr.contains("public/uploads") == (layout.standing == :cut)
+    expect exit_code == if layout.standing == :cut { 3 } else { cause.exit_code }
+    expect process.stderr().contains("public/uploads") == (layout.standing == :cut)
   })
 }

@@ -18,6 +18,7 @@ import ./checks { Phase, Verdict }
 import ./config { Config, SharedPath }
 import ./copying
 import ./history { History, Number, Replaced }
+import ./progress { say }
 import ./reach { Reach }
 import ./shared_paths
 import ./snapshot { Snapshot }
@@ -136,6 +137,34 @@ pub fn Site.run_checks(self, phase: Phase, number: Number) -> Verdict {
   }
 
   checks.run(@path, @config, phase, number, () => require_in_place(@top, @path))
+}
+
+// A path that can't be followed, such as a loop of links, isn't connected either.
+pub fn Site.find_unconnected(self, number: Number) -> List<SharedPath> {
+  var found = List<SharedPath>()
+  for path in @config.shared {
+    is_connected = shared_paths.is_connected(@path, number, path) catch _ { false }
+    if not is_connected { found.push(path) }
+  }
+
+  require_in_place(@top, @path)
+  found
+}
+
+// Connects each shared path where this release has nothing, or an empty folder. A path that can't
+// be connected isn't a failure, since the site still has to go back.
+pub fn Site.reconnect(self, number: Number) {
+  for path in @config.shared {
+    {
+      is_connected = shared_paths.is_connected(@path, number, path)
+      require_in_place(@top, @path)
+      release = @top.subfolder(release_folder(number))
+      if not is_connected { shared_paths.connect_if_vacant(release, path) }
+      shared_paths.sync_link(release, path)  // A run that was killed may have made it.
+    } catch io.Error(e) {
+      say("can't connect {path} in release {number}: {e}")
+    }
+  }
 }
 
 // Makes what the checks wrote in a release durable, since it may not run without that.
