@@ -69,6 +69,7 @@ Proved, for any history and any results from the disk and the checks:
 | The link | It's only flipped to a release whose `checks_before` have just passed, to the rollback target, or to the proven release that it already names, by a history that was read after any rejection. The flip first finds that release's folder. A new release is synced after those checks, and before it's marked tried. | That the copy is complete, and that nothing but a flip touches the link, are only tested. |
 | Checks | A release is marked tried, or proven, only when each of its checks for that step has just exited with 0, having been started by `/bin/sh` in that release's folder. A step only fails if one of its checks did. | Their order, their variables and their time limit are only tested. |
 | Passing while live | `checks_after` start only once the link was flipped to their release, or was read and named it. A release is proven only if the link was read again after them, and still named it. | The link isn't watched in between. |
+| Shared paths | A release is marked tried, or proven, only if each shared path was found connected after that step's checks. The site doesn't go back to a release without first trying to connect it, and that can only make folders and links, and remove an empty folder. | Telling whether a path is connected, that connecting works and stays inside the release, and reporting what's left are only tested. |
 | Rollback | The target is the newest release that's proven, on the disk and not live. Apart from releases that it found undecided, `rollback` only rejects the live one, and only if there's a target and the history didn't already say that the site was going back. | That a rollback is carried out is only tested. |
 | The history | No change to it forgets a release, skips its trial or undoes a rejection, and a verdict changes only its own release. A file that can't be read isn't taken for an empty history. | Turning it into JSON and back is only tested. |
 | Recovery | The trial, or the going back, is saved before the link moves, unless a failed trial's rejection can't be saved. Going back isn't marked finished until the checks have run after its flip. Recovery sees work to do whenever a release is undecided, going back is unfinished, or the link is missing and could be restored. It only succeeds when it sees none, and nothing is copied or pruned before then. It only rejects a release that it found undecided. | That each repair does its job, so that recovery ends, is only tested. |
@@ -86,6 +87,8 @@ The tests:
 - Generated series of commands, kills and hand edits are compared with a plain model.
 - On generated links, pruning has to leave `shared/`, `current` and the releases that are kept for a
   rollback showing the same files.
+- Whatever may be at a shared path is crossed with each stage of a trial, and each cause of going
+  back.
 - Files that are saved through a shared path have to outlast generated commands and edits.
 - The scripts in test/ run the real program with a real shell, real kills and a large site.
 - The search compares folders by inode, to notice a bind mount. No test makes one, so a folder

@@ -14,6 +14,10 @@ import ./status
 claim before History.mark_tried(_, number) { has_just_passed(:before, number) }
 claim before History.mark_proven(_, number) { has_just_passed(:after, number) }
 
+// Both times, its shared paths were all found connected after those checks.
+claim before History.mark_tried(_, number) { is_seen_connected(number) }
+claim before History.mark_proven(_, number) { is_seen_connected(number) }
+
 // The checks after the flip start with the link on their release.
 claim before Site.run_checks(_, phase, number) {
   if phase == :after {
@@ -21,11 +25,13 @@ claim before Site.run_checks(_, phase, number) {
   }
 }
 
-// A release is proven only if no flip followed its checks, and the link still named it after them.
+// A release is proven only if no flip followed its checks, and the link still named it after them
+// and after the test of its shared paths.
 claim before History.mark_proven(_, number) {
   is_seen_live(number)
     and (after Site.flip(_, _) returned _ { Site.run_checks returned _ })
     and (after Site.run_checks(_, _, _) returned _ { Site.snapshot returned _ })
+    and (after Site.find_unconnected(_, _) returned _ { Site.snapshot returned _ })
 }
 
 // A release is synced after its checks, and before it's cleared to go live.
@@ -40,6 +46,12 @@ claim before Site.flip(_, number) {
     or (last Site.snapshot returned seen
       and seen.history.state_of(number) == :proven
       and (seen.live == number or seen.rollback_target() == number))
+}
+
+// Whatever the cause, the site doesn't go back to a release without trying to connect it.
+claim before Site.flip(_, number) {
+  has_just_passed(:before, number)
+    or (last Site.reconnect(_, connected) returned _ and connected == number)
 }
 
 // The history that a flip goes by was read after any rejection, so it can't be out of date.
@@ -136,6 +148,13 @@ spec fn has_just_passed(phase: Phase, number: Int) -> Bool {
   last Site.run_checks(_, checked_phase, checked) returned :passed
     and checked_phase == phase
     and checked == number
+}
+
+spec fn is_seen_connected(number: Int) -> Bool {
+  last Site.find_unconnected(_, tested) returned unconnected
+    and tested == number
+    and unconnected.is_empty()
+    and after Site.run_checks(_, _, _) returned _ { Site.find_unconnected returned _ }
 }
 
 spec fn is_seen_live(number: Int) -> Bool {

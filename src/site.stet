@@ -141,6 +141,12 @@ pub fn Site.run_checks(self, phase: Phase, number: Number) -> Verdict {
 
 // A path that can't be followed, such as a loop of links, isn't connected either.
 pub fn Site.find_unconnected(self, number: Number) -> List<SharedPath> {
+  claim if succeeds and result.is_empty() {
+    every path in @config.shared {
+      shared_paths.is_connected(site: @path, number: number, path: path) returned true
+    }
+  }
+
   var found = List<SharedPath>()
   for path in @config.shared {
     is_connected = shared_paths.is_connected(@path, number, path) catch _ { false }
@@ -154,6 +160,15 @@ pub fn Site.find_unconnected(self, number: Number) -> List<SharedPath> {
 // Connects each shared path where this release has nothing, or an empty folder. A path that can't
 // be connected isn't a failure, since the site still has to go back.
 pub fn Site.reconnect(self, number: Number) {
+  // None of these can remove or overwrite a file.
+  claim never uses files except [
+    files.read,
+    io.Folder.make_folders,
+    io.Folder.remove_folder_if_empty,
+    FileControl.any_link_in,
+    io.Folder.sync,
+  ]
+
   for path in @config.shared {
     {
       is_connected = shared_paths.is_connected(@path, number, path)
