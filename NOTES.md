@@ -17,10 +17,6 @@
 - **Should a damaged release be noticed?** A rollback goes to a release that someone has emptied,
   and a file that leaves the build during the copy is left out. Only the team's checks can tell. The
   alternative is to keep a list of each release's files, and compare it before a flip.
-- **Should a lost output reject a release?** Checks print straight to the command's output. If that
-  closes, as after `| head`, a check that prints is killed by SIGPIPE, and has failed. That includes
-  a restart on the way back. The alternative is to pass their output on, and drop it once that
-  fails.
 - **Should a check that hangs during recovery hold up a deploy?** It does, with no time limit by
   default, even if the new release is the cure. Setting `check_timeout_seconds` gets past it.
 
@@ -36,6 +32,7 @@
 6. Two runs never change a site at the same time.
 7. Connecting a path on the way back never removes or overwrites a file, and changes nothing outside
    that release.
+8. The site ends up the same whether or not anyone reads the command's output.
 
 ## Other rules
 - A second run waits a second for the site, and then gives up with 2. It doesn't queue.
@@ -57,7 +54,13 @@
   away and back during them isn't noticed.
 - What `checks_before` write in a release is synced before the flip. What checks write elsewhere, or
   after the flip, isn't.
-- Checks have no input and no terminal, so one that asks for a password fails.
+- Checks have no input and no terminal, so one that asks for a password fails. They print to pipes,
+  so a program may leave out its colors, or keep its output in a buffer of its own.
+- `status` and `--help` wait for a slow reader, and exit with 0 even if their output is lost.
+- What a check leaves running has to wait for a slow reader once the command has ended. If a write
+  then fails, the rest of its output is dropped.
+- If the shell that takes over the output can't be started, the command still goes ahead. Nothing
+  is passed on after it ends, and what a check left running can then be killed by printing.
 - A check that can't be started has failed. What a check leaves running when it exits keeps running.
 - If a failed trial's rejection can't be saved, as on a full disk, the link still goes back. A
   `rollback` that can't save its rejection doesn't move the link.

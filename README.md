@@ -59,6 +59,15 @@ Before the site goes back to a proven release, each shared path is connected whe
 nothing or an empty folder. Anything else is left there. If a path is still unconnected after the
 checks, the release stays live and proven, and the command names the path and exits with 3.
 
+### Output
+What checks print appears as it's printed, on the same stream. What can't be written, as after
+`| head` or on a full disk, is dropped, and changes no verdict or exit code.
+
+A reader that's slow, or has stopped, doesn't hold up a check. Up to 256 MiB of each stream is kept
+for it, and past that the oldest is dropped. A finished command exits once its reader has taken
+nothing for a second. A shell named `flip-output`, which uses `tail` and `cat`, then passes on the
+rest, and stays for as long as anything that a check left running may print.
+
 NOTES.md has the finer rules.
 
 ## What's proved, and what's tested
@@ -90,7 +99,9 @@ The tests:
 - Whatever may be at a shared path is crossed with each stage of a trial, and each cause of going
   back.
 - Files that are saved through a shared path have to outlast generated commands and edits.
-- The scripts in test/ run the real program with a real shell, real kills and a large site.
+- The scripts in test/ run the real program with a real shell, real kills and a large site. They
+  also repeat the same commands with closed, full and unread outputs. That the output changes
+  nothing is only tested.
 - The search compares folders by inode, to notice a bind mount. No test makes one, so a folder
   that's moved after the search stands in for it.
 

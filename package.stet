@@ -4,6 +4,6 @@ stet 55 sha384:26ddffcae810c9e652173bd82c143449b901fbec22662ef3d37be99e9c436ea6b
 limits src/main.stet
   // A shared path may be a link to anywhere.
   may read anything
-  may edit $1
+  may edit $1, /dev/stdout
   may run /bin/sh -c *
-  only src/checks may use exec.any_program
+  only src/checks, src/relay may use exec.any_program

@@ -4,6 +4,7 @@ import io
 import system
 import ./config { Config }
 import ./history { Number }
+import ./output { Output }
 
 pub type Phase = before | after  // The flip.
 
@@ -38,8 +39,8 @@ pub fn run<E>(
   folder: Path = "{site}/releases/{number}"
   options = exec.Start {
     folder: folder.any_links(),
-    output: :inherit,
-    error: :inherit,
+    output: :conn(Output.stdout()),
+    error: :conn(Output.stderr()),
     // A check may restart the application, which then has to keep running. But a check that times
     // out, or is running when this program is killed, ends along with all that it started.
     group: :tree_until_exit,

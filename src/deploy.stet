@@ -4,7 +4,7 @@ import io
 import system
 import ./checks { Phase, Verdict }
 import ./history { History, Number }
-import ./progress { say }
+import ./output { say }
 import ./site { Site }
 
 const interrupted = "its deploy was interrupted"

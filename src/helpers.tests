@@ -85,14 +85,19 @@ pub fn start_until_check(line: Str, command: Str, exit_code: Int = 0) -> HostPro
   process
 }
 
-// Returns each check that has run, with the release that it ran for, as in "smoke 2".
-pub fn checks_run() -> List<Text> {
-  var found = List<Text>()
+// Returns each check's line and how it was started, and leaves out the shells that pass on output.
+pub fn started_checks() -> List<(Text, exec.Start)> {
+  var found = List<(Text, exec.Start)>()
   for index, words in Exec.calls {
-    found.push("{words[3]} {Exec.start_settings[index].env[1].value}")
+    if not words.has("flip-output") { found.push((words[3], Exec.start_settings[index])) }
   }
 
   found
+}
+
+// Returns each check that has run, with the release that it ran for, as in "smoke 2".
+pub fn checks_run() -> List<Text> {
+  started_checks().map(((line, start)) => "{line} {start.env[1].value}")
 }
 
 pub fn states() -> List<history.State> {

@@ -5,8 +5,9 @@ import json
 import ./checks { Phase }
 import ./deploy { Outcome }
 import ./history { History }
-import ./progress { say }
+import ./output { Output, say }
 import ./prune
+import ./relay { Relay }
 import ./site { Site }
 import ./status
 
@@ -128,7 +129,8 @@ claim before Site.discard(_, number) {
 // A run takes the lock once, so no other run can get in between two of its steps.
 claim before Site.open(_) { Site.open never called }
 
-// Nothing changes a file except through a Site, which holds the lock.
+// Apart from the command's output, nothing changes a file except through a Site, which holds the
+// lock.
 claim never uses files except [
   files.read,
   site.is_busy,
@@ -142,6 +144,7 @@ claim never uses files except [
   Site.flip,
   Site.discard,
   Site.empty_trash,
+  Relay.open,
 ]
 
 spec fn has_just_passed(phase: Phase, number: Int) -> Bool {
@@ -187,18 +190,17 @@ type Action =
 
 Options is cli.Cli { site as "SITE", action as "COMMAND" }
 
-fn run(path: Path, action: Action) -> Outcome {
+fn change(opened: Site, action: Action) -> Outcome {
+  // A direct print could wait for its reader, or end the run.
+  claim never uses Stdout
+  claim never uses Log
+
   match action {
-    :deploy(build) => deploy_and_prune(Site.open(path), build.path())
-    :rollback => deploy.roll_back(Site.open(path))
-    :recover => deploy.recover(Site.open(path))
-    :prune => recover_and_prune(Site.open(path))
-    :status => {
-      is_busy = site.is_busy(path)
-      snapshot = site.read_snapshot(io.Folder.open_to_read(path), path)
-      io.write_stdout(status.describe(snapshot, is_busy))
-      :done
-    }
+    :deploy(build) => deploy_and_prune(opened, build.path())
+    :rollback => deploy.roll_back(opened)
+    :recover => deploy.recover(opened)
+    :prune => recover_and_prune(opened)
+    :status => :done  // It changes nothing.
   }
 }
 
@@ -218,8 +220,36 @@ fn recover_and_prune(opened: Site) -> Outcome {
   outcome
 }
 
-fn main() -> u8 {
-  options = cli.read<Options>("flip") catch e { return cli.report(e) }
-  outcome = run(options.site.path(), options.action) catch e { return io.report(2, "flip: {e}") }
+fn show_status(path: Path) {
+  is_busy = site.is_busy(path)
+  snapshot = site.read_snapshot(io.Folder.open_to_read(path), path)
+  relay.write_or_drop(:output, status.describe(snapshot, is_busy))
+}
+
+fn run(path: Path, action: Action) -> u8 {
+  if action is :status {
+    show_status(path)
+    return 0
+  }
+
+  output.with_pipes(pipes => with Output = pipes { change_and_report(path, action) })
+}
+
+fn change_and_report(path: Path, action: Action) -> u8 {
+  outcome = change(Site.open(path), action) catch e {
+    say("{e}")
+    return 2
+  }
+
   outcome.exit_code
+}
+
+fn main() -> u8 {
+  options = cli.read<Options>("flip", prints_help: false) catch e {
+    if e.reason != :help { return cli.report(e) }
+    for line in e.help { relay.write_or_drop(:output, "{line}\n") }
+    return 0
+  }
+
+  run(options.site.path(), options.action) catch e { io.report(2, "flip: {e}") }
 }

@@ -1,4 +1,5 @@
 // These tests run the real main on a simulated machine.
+import exec { Script }
 import file_details
 import server/scenarios { CommandResult, main_host, run_command, write_file }
 import ./helpers { make_link, read_through, remove_tree }
@@ -66,6 +67,7 @@ test "a folder called current is refused, and not replaced" {
   with_two_releases(() => {
     write_file("site/flip.json", "\{}")
     write_file("site/current/app", "by hand")
+    Exec.register("/bin/sh", Script {})
     result = run_command("site {each("status", "recover", "rollback", "prune")}")
     expect result.exit_code == 2 and result.stderr.contains("current isn't a link")
     expect read_through("site/current/app") == "by hand"

@@ -1,7 +1,7 @@
 // Removes old releases.
 import error
 import ./history { Number }
-import ./progress { say }
+import ./output { say }
 import ./reach { Reach }
 import ./site { Site }
 

@@ -1,9 +1,12 @@
+import exec { FakeExec, FakeStreams, Script, Scripts }
 import file_details
 import io
 import system { FakeDisk }
 import ./helpers { visible }
+import ./output { Output }
 
 with Fs, Disk, FileInfo, FileControl = five_proven_releases()
+with Exec, Scripts = FakeExec.new(), Net = FakeStreams.new()
 
 // Pruning leaves the last three, and whatever they or shared/ need.
 fn five_proven_releases() -> FakeDisk {
@@ -52,6 +55,13 @@ fn open_site() -> Site {
   site
 }
 
+fn prune_with_output(site: Site) {
+  Exec.register("/bin/sh", Script {})
+  output.with_pipes(pipes => with Output = pipes {
+    prune(site) catch e { panic("{e}") }
+  })
+}
+
 test "pruning changes nothing that the site shows, or would after a rollback" (
   links: Links,
   live: Release,
@@ -72,7 +82,7 @@ test "pruning changes nothing that the site shows, or would after a rollback" (
 
   in_use = ["shared", "current", "releases/3", "releases/4", "releases/5"]
   before = in_use.map(path => visible("site/{path}", 4))
-  prune(site)
+  prune_with_output(site)
   expect in_use.map(path => visible("site/{path}", 4)) == before
 }
 
@@ -83,7 +93,7 @@ test "pruning makes room on a full disk" {
 
   // A new folder needs a block on a real disk, though not on the fake.
   Fs.mkdir_above.answer_next(:failed(:full))
-  prune(site)
+  prune_with_output(site)
   expect io.make_folders("new") fails io.Error { reason: :full, .. }
   expect io.list_names("site/releases") == ["3", "4", "5"] and io.list_names("site/.flip").size == 1
 }

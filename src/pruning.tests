@@ -108,7 +108,12 @@ test "a read that fails is never taken for a lost link or a missing release" {
     exit_code = run_command("site prune").exit_code
     main_host().edit_disk(disk => disk.failing_calls = [])
     expect live_version() == "1" and version_in("site/releases/3") == "3"
-    if passing_count == 0 { expect exit_code == 2 }
+
+    // The first few reads only ask where the output goes.
+    if passing_count <= 6 {
+      expect exit_code == if passing_count < 6 { 0 } else { 2 }
+    }
+
     if passing_count == 400 {
       expect exit_code == 0 and names_in("site/releases") == ["1", "3"]
     }

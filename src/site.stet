@@ -18,7 +18,7 @@ import ./checks { Phase, Verdict }
 import ./config { Config, SharedPath }
 import ./copying
 import ./history { History, Number, Replaced }
-import ./progress { say }
+import ./output { say }
 import ./reach { Reach }
 import ./shared_paths
 import ./snapshot { Snapshot }

@@ -4,7 +4,7 @@ import server/scenarios {
 }
 import ./helpers {
   build, checks_run, deploy, fail_next, live_version, make_link, next_check, read_through,
-  remove_tree, start_until_check, states, with_site,
+  remove_tree, start_until_check, started_checks, states, with_site,
 }
 
 with scenarios
@@ -111,7 +111,7 @@ test "each check runs in the folder of the release that it's about, even after g
     fail_next("smoke")
     expect deploy("two") == 1
     expect checks_run().last_items(4) == ["lint 2", "unit 2", "smoke 2", "smoke 1"]
-    folders = Exec.start_settings.filter_map(start => start.folder?.display())
+    folders = started_checks().filter_map(((_, start)) => start.folder?.display())
     expect folders == [1, 1, 1, 2, 2, 2, 1].map(number => "site/releases/{number}")
   })
 }
