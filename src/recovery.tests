@@ -1,8 +1,8 @@
 import exec { Script }
-import server/scenarios { kill, main_host, run_command, start_command, wait }
+import server/scenarios { kill, main_host, run_command, start_command, wait, write_file }
 import ./helpers {
-  build, checks_run, deploy, fail_next, live_version, make_link, next_check, remove_tree, roll_back,
-  start_until_check, states, with_site,
+  build, checks_run, deploy, fail_next, live_version, make_link, names_in, next_check, remove_tree,
+  roll_back, set_keep, start_until_check, states, with_site,
 }
 import ./history { State }
 
@@ -133,5 +133,37 @@ test "a link that was made by hand, and has lost its folder, is put on the newes
     make_link("/here/site/releases/2", "site/current")
     remove_tree("site/releases/2")
     expect recover() == 0 and live_version() == "one"
+  })
+}
+
+test "recover says so if a first release that failed is still live" {
+  with_site(() => {
+    fail_next("smoke")
+    expect deploy("one") == 3
+    result = run_command("site recover")
+    expect result.exit_code == 3 and result.stderr == "flip: the live release, 1, is rejected\n"
+    expect live_version() == "one" and checks_run() == ["lint 1", "unit 1", "smoke 1"]
+  })
+}
+
+test "prune still prunes if the link was moved to a release that's rejected or unchecked" {
+  with_site(() => {
+    for version in ["one", "two", "three"] { expect deploy(version) == 0 }
+    build("bad")
+    if each(true, false) {
+      kill_during("unit", "site deploy build")
+    } else {
+      fail_next("unit")
+      expect deploy("bad") == 1
+    }
+
+    make_link("releases/4", "site/current")
+    set_keep(1)
+    is_stuck = each(false, true)
+    if is_stuck { write_file("site/.flip/trash-1/in_the_way", "") }
+    result = run_command("site prune")
+    expect result.exit_code == if is_stuck { 2 } else { 3 }
+    expect result.stderr.contains("the live release, 4, is rejected") and live_version() == "bad"
+    expect names_in("site/releases").join(" ") == if is_stuck { "1 3 4" } else { "3 4" }
   })
 }
