@@ -191,6 +191,14 @@ type Action =
 Options is cli.Cli { site as "SITE", action as "COMMAND" }
 
 fn change(opened: Site, action: Action) -> Outcome {
+  // These two only report success if the live release wasn't rejected when they last looked, which
+  // was after any rejection of their own.
+  claim if succeeds and result == :done and action is :recover | :prune {
+    last Site.snapshot returned seen
+      and (if seen.live is some(live) { seen.history.state_of(live) != :rejected })
+      and (after History.reject(_, _, _) returned _ { Site.snapshot returned _ })
+  }
+
   // A direct print could wait for its reader, or end the run.
   claim never uses Stdout
   claim never uses Log

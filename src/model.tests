@@ -140,7 +140,10 @@ fn take_step(edit model: Model, step: Step) {
     :recover | :prune => {
       model.recover()
       if step == :prune { model.prune() }
-      expect run_command("site {step}").exit_code == 0
+      is_rejected = model.live is some(live) and model.states[live - 1] == :rejected
+      result = run_command("site {step}")
+      expect result.exit_code == if is_rejected { 3 } else { 0 }
+      expect result.stderr.contains("is rejected") == is_rejected
     }
     :move_link(number) => if is_settled and model.folders.has(number) {
       make_link("releases/{number}", "site/current")
