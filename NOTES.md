@@ -8,9 +8,7 @@
   rollback would return to the release that the first one fled.
 - **What does it mean when someone moves the link by hand?** It's taken as a fact, and not as a
   verdict: no release is rejected for it. So after a move from 5 to 3, release 5 is still the newest
-  proven one, and the next rollback or failed deploy goes there. `status` shows that. And a link
-  that's moved to a rejected or unchecked release stays there, with `recover` exiting with 0. The
-  alternative is for recovery to go back from it.
+  proven one, and the next rollback or failed deploy goes there. `status` shows that.
 - **Should a full disk stop a rollback or a prune?** `rollback` is refused, since it can't save its
   rejection. `prune` works, unless a killed or failed run has left something to recover, which also
   needs a save. Then room has to be made by hand. The alternative is to keep some space in reserve.

@@ -206,7 +206,7 @@ fn change(opened: Site, action: Action) -> Outcome {
   match action {
     :deploy(build) => deploy_and_prune(opened, build.path())
     :rollback => deploy.roll_back(opened)
-    :recover => deploy.recover(opened)
+    :recover => report_rejected_live(opened, deploy.recover(opened))
     :prune => recover_and_prune(opened)
     :status => :done  // It changes nothing.
   }
@@ -224,8 +224,23 @@ fn deploy_and_prune(opened: Site, build: Path) -> Outcome {
 
 fn recover_and_prune(opened: Site) -> Outcome {
   outcome = deploy.recover(opened)
-  prune.prune(opened)
-  outcome
+  prune.prune(opened) catch e {
+    _ = report_rejected_live(opened, outcome)
+    fail e
+  }
+
+  report_rejected_live(opened, outcome)
+}
+
+// Recovery leaves the link on a rejected release, so someone has to be told.
+fn report_rejected_live(opened: Site, otherwise: Outcome) -> Outcome {
+  snapshot = opened.snapshot()
+  if snapshot.live is some(live) and snapshot.history.state_of(live) == :rejected {
+    say("the live release, {live}, is rejected")
+    return :unhealthy
+  }
+
+  otherwise
 }
 
 fn show_status(path: Path) {
