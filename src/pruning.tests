@@ -203,3 +203,21 @@ test "leftovers that can't be removed don't hold up the rest" {
     expect names_in("site/.flip") == ["history.json", "trash-8"]
   })
 }
+
+test "emptying the trash removes only the program's own leftovers" {
+  with_site(() => {
+    deploy_many(1)
+    others = [
+      "incoming2", "trash-", "trash-+1", "trash--1", "trash-1.bak", "trash-old", "trash7",
+      "trashcan",
+    ]
+    for name in others { write_file("site/.flip/{name}/notes", "mine") }
+    for name in ["incoming", "trash", "trash-7", "trash-10"] {
+      write_file("site/.flip/{name}/app", "")
+    }
+
+    expect run_command("site prune").exit_code == 0
+    for name in others { expect read_through("site/.flip/{name}/notes") == "mine" }
+    expect names_in("site/.flip").join(" ") == "history.json {others.join(" ")}"
+  })
+}
