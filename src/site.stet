@@ -241,7 +241,11 @@ pub fn Site.discard(self, number: Number) {
 // This also removes what a killed run left. It removes links, and not what they lead to.
 pub fn Site.empty_trash(self) {
   claim before io.Folder.remove_tree(_, path, _) {
-    path == ".flip/incoming" or path.starts_with(".flip/trash")
+    path == ".flip/incoming"
+      or path == ".flip/trash"
+      or (path.strip_prefix(".flip/trash-") is some(number)
+        and not number.is_empty()
+        and every digit in number.bytes { digit is '0'..='9' })
   }
 
   claim never uses files except [files.read, io.Folder.remove_tree]
