@@ -82,7 +82,7 @@ Proved, for any history and any results from the disk and the checks:
 | Rollback | The target is the newest release that's proven, on the disk and not live. Apart from releases that it found undecided, `rollback` only rejects the live one, and only if there's a target and the history didn't already say that the site was going back. | That a rollback is carried out is only tested. |
 | The history | No change to it forgets a release, skips its trial or undoes a rejection, and a verdict changes only its own release. A file that can't be read isn't taken for an empty history. | Turning it into JSON and back is only tested. |
 | Recovery | The trial, or the going back, is saved before the link moves, unless a failed trial's rejection can't be saved. Going back isn't marked finished until the checks have run after its flip. Recovery sees work to do whenever a release is undecided, going back is unfinished, or the link is missing and could be restored. It only succeeds when it sees none, and nothing is copied or pruned before then. It only rejects a release that it found undecided. `recover` and `prune` don't count as done if their last reading of the site shows a rejected release live. | That each repair does its job, so that recovery ends, is only tested. |
-| Pruning | It never discards the live release or its rollback target, as read after the search for links, or a release that the search for links, or for files at its shared paths, reported. Discarding a release moves no other folder. | Those searches, and which of the other releases go, are only tested. |
+| Pruning | It never discards the live release or its rollback target, as read after the search for links, or a release that the search for links, or for files at its shared paths, reported. Discarding a release moves no other folder. Emptying the trash removes only `.flip/incoming`, `.flip/trash` and `.flip/trash-N`, where N is a number. | Those searches, and which of the other releases go, are only tested. |
 | Two runs | A run gets an exclusive lock before it changes the site, and takes it only once. | That the lock is held to the end, and keeps others out, is only tested. |
 | The copy | A copied file is never given a set-id or sticky bit. | Its contents, its other permissions, folders, links and noticing a file that changes are only tested. |
 

@@ -26,7 +26,8 @@ import ./snapshot { Snapshot }
 const link_name = "current"
 const history_file = ".flip/history.json"
 const incoming_folder = ".flip/incoming"
-const trash_prefix = ".flip/trash"
+const trash_prefix = ".flip/trash-"
+const old_trash_folder = ".flip/trash"  // An earlier version may have left this.
 
 // This is long enough to outlast a `status`. A run doesn't queue behind another deploy, since the
 // site would no longer be as its operator last saw it.
@@ -235,7 +236,7 @@ pub fn Site.discard(self, number: Number) {
   claim never uses files except [make_folders_writable, io.Folder.rename]
 
   make_folders_writable("{@path}/releases/{number}")
-  @top.rename(release_folder(number), "{trash_prefix}-{number}")
+  @top.rename(release_folder(number), "{trash_prefix}{number}")
 }
 
 // This also removes what a killed run left. It removes links, and not what they lead to.
@@ -253,12 +254,18 @@ pub fn Site.empty_trash(self) {
   var failure: io.Error? = none
   for name in @top.list_names(".flip") {
     path = ".flip/{name}"
-    if path == incoming_folder or path.starts_with(trash_prefix) {
+    if is_leftover(path) {
       @top.remove_tree(path) catch e { failure = e }  // The rest can still go.
     }
   }
 
   if failure is some(e) { fail e }
+}
+
+fn is_leftover(path: Str) -> Bool {
+  if path == incoming_folder or path == old_trash_folder { return true }
+  number = path.strip_prefix(trash_prefix) else return false
+  not number.is_empty() and number.bytes.all(byte => byte.is_digit())
 }
 
 // A check may have left read-only folders, as Go's module cache does, and those can't be emptied.
