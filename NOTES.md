@@ -1,22 +1,9 @@
 # Notes
 
 ## Open questions
-- **What happens when the very first release fails its checks after the flip?** There is nothing to
-  go back to, and the spec says that the link always names a release. So the link stays on the
-  rejected release, and the command says so and exits with 3.
-- **Does a rollback reject the release that it leaves?** The spec doesn't say. It does, or a second
-  rollback would return to the release that the first one fled.
-- **What does it mean when someone moves the link by hand?** It's taken as a fact, and not as a
-  verdict: no release is rejected for it. So after a move from 5 to 3, release 5 is still the newest
-  proven one, and the next rollback or failed deploy goes there. `status` shows that.
-- **Should a full disk stop a rollback or a prune?** `rollback` is refused, since it can't save its
-  rejection. `prune` works, unless a killed or failed run has left something to recover, which also
-  needs a save. Then room has to be made by hand. The alternative is to keep some space in reserve.
-- **Should a damaged release be noticed?** A rollback goes to a release that someone has emptied,
-  and a file that leaves the build during the copy is left out. Only the team's checks can tell. The
-  alternative is to keep a list of each release's files, and compare it before a flip.
-- **Should a check that hangs during recovery hold up a deploy?** It does, with no time limit by
-  default, even if the new release is the cure. Setting `check_timeout_seconds` gets past it.
+- **Is 256 MiB enough to keep for a slow reader?** Making a check wait for the reader could get it
+  timed out, and keeping everything could use up the memory. Either would break rule 8. So a reader
+  that falls further behind than that loses the oldest output, with no mark where it was.
 
 ## Rules that must always hold
 1. Once there is a `current` link, it names one complete release, whenever the command is killed.
@@ -33,6 +20,13 @@
 8. The site ends up the same whether or not anyone reads the command's output.
 
 ## Other rules
+- A first release that fails after the flip stays live, and the command says so and exits with 3.
+- A rollback rejects the release that it leaves. Moving the link by hand rejects nothing, so after a
+  move from 5 to 3, the next rollback or failed deploy goes to 5.
+- A full disk may refuse a rollback, or a prune that has to recover first. No space is reserved.
+- No list of a release's files is kept. A release counts as complete while its folder exists.
+- Checks have no default time limit, even during recovery.
+- A `prune` that can't finish exits with 2, even if it also says that the live release is rejected.
 - A second run waits a second for the site, and then gives up with 2. It doesn't queue.
 - Ctrl-C and SIGTERM count as kills. The running check is ended, and the next run recovers.
 - If the site's folder is moved or replaced during a run, the run stops with 2, as if it were
@@ -81,7 +75,6 @@
   folder follows the umask. A pipe, a socket or a device in the build stops the deploy.
 - A file of the build that changes while it's read stops the deploy. A change before or after that
   isn't noticed, so let the build finish first.
-- A release counts as complete while its folder exists. Edits that others make in it aren't noticed.
 - To bring back a rejected release, deploy its folder. It gets a new number and a new trial.
 - `status` doesn't read `flip.json`, so on a folder that isn't a site it shows `live: none`.
-- `.flip/` belongs to the program, which removes its leftovers there without looking for links.
+- The program removes its own leftovers in `.flip/` without looking for links into them.

@@ -68,6 +68,13 @@ for it, and past that the oldest is dropped. A finished command exits once its r
 nothing for a second. A shell named `flip-output`, which uses `tail` and `cat`, then passes on the
 rest, and stays for as long as anything that a check left running may print.
 
+### Limits
+| Limit | What you can do |
+|-|-|
+| No space is reserved, so a full disk may refuse a `rollback`, or a `prune` that has to recover first. | Try `prune`, which otherwise needs no room. If that's refused, free a little space by hand, and run the command again. To be ready, keep a spare file on that disk to delete. |
+| No list of a release's files is kept. A release that someone has edited or emptied is still a rollback target, and a file that leaves the build during the copy is left out. | Let the build finish first. Have your checks test the files, as with `sha256sum -c` on a list in the build. Remove a damaged release's whole folder, and a rollback skips it. |
+| Checks have no default time limit, even during recovery. One that hangs holds up the site's next deploy too. | Set `check_timeout_seconds`. If a run is already stuck, stop it, set that, and run it again. After a killed trial, `rollback` also skips that release's checks. |
+
 NOTES.md has the finer rules.
 
 ## What's proved, and what's tested
