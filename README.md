@@ -83,7 +83,7 @@ Proved, for any history and any results from the disk and the checks:
 | About | What's proved | Where the proof stops |
 |-|-|-|
 | The link | It's only flipped to a release whose `checks_before` have just passed, to the rollback target, or to the proven release that it already names, by a history that was read after any rejection. The flip first finds that release's folder. A new release is synced after those checks, and before it's marked tried. | That the copy is complete, and that nothing but a flip touches the link, are only tested. |
-| Checks | A release is marked tried, or proven, only when each of its checks for that step has just exited with 0, having been started by `/bin/sh` in that release's folder. A step only fails if one of its checks did. | Their order, their variables and their time limit are only tested. |
+| Checks | A release is marked tried, or proven, only when each of its checks for that step has just exited with 0, having been started by `/bin/sh` in that release's folder. A step's checks only count as failed if one of them did. | Their order, their variables and their time limit are only tested. |
 | Passing while live | `checks_after` start only once the link was flipped to their release, or was read and named it. A release is proven only if the link was read again after them, and still named it. | The link isn't watched in between. |
 | Shared paths | A release is marked tried, or proven, only if each shared path was found connected after that step's checks. The site doesn't go back to a release without first trying to connect it, and that can only make folders and links, and remove an empty folder. | Telling whether a path is connected, that connecting works and stays inside the release, and reporting what's left are only tested. |
 | Rollback | The target is the newest release that's proven, on the disk and not live. Apart from releases that it found undecided, `rollback` only rejects the live one, and only if there's a target and the history didn't already say that the site was going back. | That a rollback is carried out is only tested. |

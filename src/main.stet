@@ -93,7 +93,7 @@ claim before json.encode<History>(now) {
 claim before Site.flip(_, number) {
   is_trial_saved(number)
     or is_going_back_saved()
-    or (deploy.start_going_back failed _ and deploy.judge returned :failed(_))
+    or (deploy.start_going_back failed _ and deploy.judge(phase: :after) returned :failed(_))
 }
 
 // Going back is only finished after the checks that follow the flip.
