@@ -1,9 +1,10 @@
 # Notes
 
 ## Open questions
-- **Is 256 MiB enough to keep for a slow reader?** Making a check wait for the reader could get it
-  timed out, and keeping everything could use up the memory. Either would break rule 8. So a reader
-  that falls further behind than that loses the oldest output, with no mark where it was.
+- **Should a request that rejects a tried release, which isn't live, run `checks_after`?** `recover`
+  would run them in the live release, in case the application was restarted on the tried one. But
+  the rejections come first, and then nothing is left to recover, so no check runs. If the link had
+  been moved back without a restart, the application has to be restarted by hand.
 
 ## Rules that must always hold
 1. Once there is a `current` link, it names one complete release, whenever the command is killed.
@@ -18,12 +19,24 @@
 7. Connecting a path on the way back never removes or overwrites a file, and changes nothing outside
    that release.
 8. The site ends up the same whether or not anyone reads the command's output.
+9. Wherever a *request* (`rollback`, `rollback --to` or `reject`) is killed, either all of its
+   releases are rejected or none is. It never flips to one of them, or runs a check in one.
+10. Repeating a `rollback --to` or a `reject` straight away, after a kill or a success, ends where
+    one whole run would have.
+11. A dry run changes nothing, and says exactly what the real request would do.
+12. A `rollback --to` or a `reject` that's refused changes nothing. One that isn't leaves a proven
+    release with a folder.
 
 ## Other rules
 - A first release that fails after the flip stays live, and the command says so and exits with 3.
 - A rollback rejects the release that it leaves. Moving the link by hand rejects nothing, so after a
   move from 5 to 3, the next rollback or failed deploy goes to 5.
-- A full disk may refuse a rollback, or a prune that has to recover first. No space is reserved.
+- A release whose folder has gone isn't live, even if the link names it. So `rollback --to` only
+  rejects it if it's newer.
+- A `reject` that leaves the link on a release that was already rejected says so and exits with 3,
+  even if there was nothing to recover. Its dry run exits with 0.
+- A dry run takes the site's lock while it reads, so it counts as a second run.
+- A full disk may refuse a request, or a prune that has to recover first. No space is reserved.
 - No list of a release's files is kept. A release counts as complete while its folder exists.
 - Checks have no default time limit, even during recovery.
 - A `prune` that can't finish exits with 2, even if it also says that the live release is rejected.
@@ -32,8 +45,8 @@
 - If the site's folder is moved or replaced during a run, the run stops with 2, as if it were
   killed.
 - A deploy that was killed before its flip is rejected, and isn't resumed.
-- A `rollback` after a killed trial rejects that release without running its checks. If the site was
-  already going back, `rollback` only finishes that.
+- A plain `rollback` after a killed trial rejects that release without running its checks. If the
+  site was already going back, it only finishes that, and its `--reason` isn't used.
 - A proven release that fails `checks_after` when the site goes back to it stays proven and live, so
   that an outage elsewhere can't get every release rejected.
 - A shared path that can't be followed, as after a loop of links or a disk error, isn't connected.
@@ -41,14 +54,17 @@
   link. If its name in `shared/` has gone, the link is still made, and works once that's restored.
 - Shared paths are only tested in a trial and on the way back. A `recover` with nothing to finish
   doesn't test them.
-- A `rollback` with no target is refused, even after a killed trial, which it leaves for `recover`.
+- A plain `rollback` with no target is refused, even after a killed trial, which it leaves for
+  `recover`.
 - A release fails its trial if the link doesn't name it when its checks end. A link that's moved
   away and back during them isn't noticed.
 - What `checks_before` write in a release is synced before the flip. What checks write elsewhere, or
   after the flip, isn't.
 - Checks have no input and no terminal, so one that asks for a password fails. They print to pipes,
   so a program may leave out its colors, or keep its output in a buffer of its own.
-- `status` and `--help` wait for a slow reader, and exit with 0 even if their output is lost.
+- A reader that falls more than 256 MiB behind loses the oldest output, with no mark where it was.
+- `status`, `--help` and a dry run wait for a slow reader, and exit with 0 even if their output is
+  lost.
 - What a check leaves running has to wait for a slow reader once the command has ended. If a write
   then fails, the rest of its output is dropped.
 - If the shell that takes over the output can't be started, the command still goes ahead. Nothing
