@@ -30,7 +30,7 @@ pub fn deploy(site: Site, build: Path) -> Outcome {
   finish_trial(site, number)
 }
 
-pub fn roll_back(site: Site) -> Outcome {
+pub fn roll_back(site: Site, reason: Str) -> Outcome {
   // Besides finishing an earlier run, it only rejects the live release, and only if there's a
   // release to go back to.
   claim before History.reject(_, number, _) {
@@ -62,7 +62,7 @@ pub fn roll_back(site: Site) -> Outcome {
     fail error.other("there's no proven release to roll back to")
   }
 
-  start_going_back(site, live, "rolled back")
+  start_going_back(site, live, reason)
   finish_going_back(site)
 }
 

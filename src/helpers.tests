@@ -100,9 +100,16 @@ pub fn checks_run() -> List<Text> {
   started_checks().map(((line, start)) => "{line} {start.env[1].value}")
 }
 
-pub fn states() -> List<history.State> {
+fn saved_releases() -> List<history.Release> {
   saved = read_file("site/.flip/history.json") else return []
-  json.decode<history.History>(saved).releases.map(release => release.state)
+  json.decode<history.History>(saved).releases
+}
+
+pub fn states() -> List<history.State> { saved_releases().map(release => release.state) }
+
+// Returns each rejected release with its reason, as in "2 rolled back".
+pub fn rejections() -> List<Text> {
+  saved_releases().filter_map(release => "{release.number} {try release.rejection}")
 }
 
 pub fn remove_tree(path: Str) {

@@ -183,12 +183,19 @@ data Options { site: cli.File, action: Action }
 
 type Action =
   | deploy(build: cli.File)  // copy a built folder to a new release, and flip to it
-  | rollback                 // reject the live release, and flip to the newest proven one
+  | rollback(Rollback)       // reject the live release, and flip to the newest proven one
   | recover                  // finish or undo what a killed run left, as other changes do first
   | prune                    // remove old releases, as a deploy does when it succeeds
   | status                   // show the live release, its rollback target and the history
 
+type Reason = Text where not it.is_blank(), "can't be blank"
+
+data Rollback {
+  reason: Reason = "rolled back",  // why, for `status` to show
+}
+
 Options is cli.Cli { site as "SITE", action as "COMMAND" }
+Rollback is cli.Cli { reason as "--reason TEXT" }
 
 fn change(opened: Site, action: Action) -> Outcome {
   // These two only report success if the live release wasn't rejected when they last looked, which
@@ -205,7 +212,7 @@ fn change(opened: Site, action: Action) -> Outcome {
 
   match action {
     :deploy(build) => deploy_and_prune(opened, build.path())
-    :rollback => deploy.roll_back(opened)
+    :rollback(options) => deploy.roll_back(opened, options.reason)
     :recover => report_rejected_live(opened, deploy.recover(opened))
     :prune => recover_and_prune(opened)
     :status => :done  // It changes nothing.

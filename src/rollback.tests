@@ -1,10 +1,10 @@
 import exec { Script }
 import server/scenarios {
-  check_concurrent, main_host, run_command, start_command, wait, write_file,
+  check_concurrent, kill, main_host, run_command, start_command, wait, write_file,
 }
 import ./helpers {
-  build, deploy, fail_next, live_version, make_link, next_check, remove_tree, roll_back, states,
-  with_site,
+  build, deploy, fail_next, live_version, make_link, next_check, rejections, remove_tree, roll_back,
+  start_until_check, states, with_site,
 }
 
 with scenarios
@@ -87,5 +87,38 @@ test "a rollback waits for a run that ends within a second" {
     wait(500ms)
     expect process.exit_code() is none
     expect roll_back() == 0 and live_version() == "one" and process.exit_code() == 0
+  })
+}
+
+test "a rollback's reason is reported, and status shows it on one line" {
+  (option, said, shown) = each(
+    ("", "rolled back", "rolled back"),
+    ("--reason 'it overcharges'", "it overcharges", "it overcharges"),
+    ("--reason 'two\nlines'", `two\x0alines`, "two\u{fffd}lines"),
+  )
+  with_site(() => {
+    expect deploy("one") == 0 and deploy("two") == 0
+    result = run_command("site rollback {option}")
+    expect result.exit_code == 0
+    expect result.stderr == "flip: rejecting release 2: {said}\nflip: went back to release 1\n"
+    expect run_command("site status").stdout.contains("  ({shown})\n")
+  })
+}
+
+test "a blank reason is refused" {
+  with_site(() => {
+    expect deploy("one") == 0 and deploy("two") == 0
+    result = run_command("site rollback --reason '{each("", " ", "\t\n", "\u{a0}")}'")
+    expect result.exit_code == 2 and result.stderr.contains("blank") and rejections() == []
+  })
+}
+
+test "what a rollback's recovery rejects gets recovery's reason" {
+  with_site(() => {
+    expect deploy("one") == 0 and deploy("two") == 0
+    _ = start_until_check("unit", "site deploy build")
+    kill()
+    expect run_command("site rollback --reason slow").exit_code == 0
+    expect rejections() == ["2 slow", "3 its deploy was interrupted"]
   })
 }
