@@ -8,7 +8,7 @@ import ./history { History }
 import ./output { Output, say }
 import ./prune
 import ./relay { Relay }
-import ./site { Site }
+import ./site { LockedSite, Site }
 import ./status
 
 // A release is tried, and then proven, only when its own checks for that step have just passed.
@@ -127,13 +127,17 @@ claim before Site.discard(_, number) {
 }
 
 // A run takes the lock once, so no other run can get in between two of its steps.
-claim before Site.open(_) { Site.open never called }
+claim before LockedSite.open(_) { LockedSite.open never called }
+
+// There's no Site, and so nothing is made, without a lock that nobody shares.
+claim before Site.open(_) { io.Folder.lock(shared: false) returned _ }
 
 // Apart from the command's output, nothing changes a file except through a Site, which holds the
 // lock.
 claim never uses files except [
   files.read,
   site.is_busy,
+  LockedSite.open,
   Site.open,
   Site.record,
   Site.stage,
@@ -266,7 +270,7 @@ fn run(path: Path, action: Action) -> u8 {
 }
 
 fn change_and_report(path: Path, action: Action) -> u8 {
-  outcome = change(Site.open(path), action) catch e {
+  outcome = change(Site.open(LockedSite.open(path)), action) catch e {
     say("{e}")
     return 2
   }

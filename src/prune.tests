@@ -43,7 +43,7 @@ fn link(at: Str, target: Str) {
 }
 
 fn open_site() -> Site {
-  site = Site.open("site")
+  site = Site.open(site.LockedSite.open("site"))
   site.record((edit history) => {
     for number in 1..=5 {
       history.add_prepared(number, "build", Moment.epoch())

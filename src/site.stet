@@ -33,27 +33,18 @@ const old_trash_folder = ".flip/trash"  // An earlier version may have left this
 // site would no longer be as its operator last saw it.
 const lock_wait = 1s
 
+// A site that no other run can change, and that this run hasn't touched.
+pub type LockedSite { config: Config, path: Path, top: io.Folder, lock: io.Lock }
+
 // A site that this run alone may change.
 pub type Site { pub readonly config: Config, path: Path, top: io.Folder, lock: io.Lock }
 
 fn release_folder(number: Number) -> Text { "releases/{number}" }
 
-pub fn Site.open(path: Path) -> Site {
-  // There's no Site, and nothing is made, without a lock that nobody shares.
+pub fn LockedSite.open(path: Path) -> LockedSite {
+  // There's no LockedSite without a lock that nobody shares, and getting one makes nothing.
   claim if succeeds { io.Folder.lock(shared: false) returned _ }
-  claim before io.Folder.make_folders(_, _, _, _) { io.Folder.lock(shared: false) returned _ }
-  claim never uses files except [
-    files.read,
-    io.Folder.open_to_edit,
-    io.Folder.lock,
-    io.Folder.make_folders,
-    io.Folder.sync,
-  ]
-
-  // The link, the history and the releases that this run sees are synced.
-  claim if succeeds {
-    every folder in ["", ".flip", "releases"] { io.Folder.sync(path: folder) returned _ }
-  }
+  claim never uses files except [files.read, io.Folder.open_to_edit, io.Folder.lock]
 
   top = io.Folder.open_to_edit(path)
   config = config.load(path)
@@ -61,6 +52,21 @@ pub fn Site.open(path: Path) -> Site {
   lock = top.lock(lock_wait) catch io.Error { reason: :busy, .. } {
     fail error.other("another run is changing this site")
   }
+
+  LockedSite { config, path, top, lock }
+}
+
+pub fn LockedSite.snapshot(self) -> Snapshot { read_snapshot(@top, @path) }
+
+pub fn Site.open(take locked: LockedSite) -> Site {
+  claim never uses files except [files.read, io.Folder.make_folders, io.Folder.sync]
+
+  // The link, the history and the releases that this run sees are synced.
+  claim if succeeds {
+    every folder in ["", ".flip", "releases"] { io.Folder.sync(path: folder) returned _ }
+  }
+
+  LockedSite { config, path, top, lock } = take locked
 
   // A run that was killed may have renamed something without syncing it. This run is about to rely
   // on what it sees, so that has to survive a power cut.

@@ -10,7 +10,7 @@ fn one_release() -> FakeDisk {
 }
 
 test "the link isn't flipped to a release that has no folder" {
-  site = Site.open("site")
+  site = Site.open(LockedSite.open("site"))
   site.flip(1)
   io.save("site/releases/3", "a file")
   expect site.flip(each(2, 3)) fails io.Error { .. }
