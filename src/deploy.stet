@@ -5,6 +5,7 @@ import system
 import ./checks { Phase, Verdict }
 import ./history { History, Number }
 import ./output { say }
+import ./plan { Plan }
 import ./site { Site }
 
 const interrupted = "its deploy was interrupted"
@@ -63,6 +64,30 @@ pub fn roll_back(site: Site, reason: Str) -> Outcome {
   }
 
   start_going_back(site, live, reason)
+  finish_going_back(site)
+}
+
+// One save has all of the rejections, and comes before any flip or check. So a kill can't split
+// them, and recovery can't go back to one.
+pub fn back_out(site: Site, plan: Plan, reason: Str) -> Outcome {
+  for number in plan.rejections { say_rejected(number, reason) }
+  if not plan.goes_back {
+    if not plan.rejections.is_empty() {
+      site.record((edit history) => history.reject_all(plan.rejections, reason))
+    }
+
+    return recover(site)
+  }
+
+  // If an unfinished deploy were left to recovery, the site would go back a second time for it.
+  abandoned = site.snapshot().history.undecided().filter(number => not plan.rejections.has(number))
+  for number in abandoned { say_rejected(number, interrupted) }
+  site.record((edit history) => {
+    history.reject_all(plan.rejections, reason)
+    history.reject_all(abandoned, interrupted)
+    history.start_going_back()
+  })
+
   finish_going_back(site)
 }
 

@@ -30,6 +30,15 @@ pub fn with_site(scene: fn()) {
   })
 }
 
+// Each release is proven, and its version is its number. The last is live.
+pub fn with_releases(count: Int, scene: fn()) {
+  with_site(() => {
+    for number in 1..=count { expect deploy("{number}") == 0 }
+    build("{count + 1}")
+    scene()
+  })
+}
+
 // Both files have the version, so that a test can tell a whole release from a part or a mixture.
 pub fn build(version: Str) {
   for name in ["app", "lib/code"] { write_file("build/{name}", version) }
@@ -135,4 +144,10 @@ pub fn visible(path: Str, depth: Int) -> List<Text> {
   }
 
   lines
+}
+
+// Returns all that a command which changes nothing has to leave as it is.
+pub fn describe_site() -> (List<Text>, Text?, List<Text>) {
+  files = main_host().run_function(() => visible("site", 5))
+  (files, read_file("site/.flip/history.json"), checks_run())
 }

@@ -62,6 +62,10 @@ pub fn History.state_of(self, number: Number) -> State? {
 
 pub fn History.next_number(self) -> Number { @releases.size + 1 }
 
+pub fn History.undecided(self) -> List<Number> {
+  @releases.filter(release => release.state is :prepared | :tried).map(release => release.number)
+}
+
 pub fn History.add_prepared(edit self, number: Number, source: Str, now: Moment) {
   claim succeeds == (number == (old @releases).size + 1)
   claim if succeeds { @releases.size == number and @state_of(number) == :prepared }
@@ -99,6 +103,10 @@ pub fn History.reject(edit self, number: Number, reason: Str) {
   if release.state == :rejected { return }
   release.state = :rejected
   release.rejection = reason
+}
+
+pub fn History.reject_all(edit self, numbers: [Number], reason: Str) {
+  for number in numbers { @reject(number, reason) }
 }
 
 pub fn History.start_going_back(edit self) {

@@ -6,6 +6,7 @@ import ./checks { Phase }
 import ./deploy { Outcome }
 import ./history { History }
 import ./output { Output, say }
+import ./plan { Plan, Request }
 import ./prune
 import ./relay { Relay }
 import ./site { LockedSite, Site }
@@ -186,22 +187,29 @@ spec fn is_going_back_saved() -> Bool {
 data Options { site: cli.File, action: Action }
 
 type Action =
-  | deploy(build: cli.File)  // copy a built folder to a new release, and flip to it
-  | rollback(Rollback)       // reject the live release, and flip to the newest proven one
-  | recover                  // finish or undo what a killed run left, as other changes do first
-  | prune                    // remove old releases, as a deploy does when it succeeds
-  | status                   // show the live release, its rollback target and the history
+  | deploy(build: cli.File)     // copy a built folder to a new release, and flip to it
+  | rollback(Rollback)          // reject the live release, and flip to the newest proven one
+  | reject(n: Numbers, Reject)  // reject these releases, and go back if one of them is live
+  | recover                     // finish or undo what a killed run left, as other changes do first
+  | prune                       // remove old releases, as a deploy does when it succeeds
+  | status                      // show the live release, its rollback target and the history
 
+type Numbers = List<Int> where it.size > 0
 type Reason = Text where not it.is_blank(), "can't be blank"
 
 data Rollback {
   reason: Reason = "rolled back",  // why, for `status` to show
 }
 
+data Reject {
+  reason: Reason = "rejected by hand",  // why, for `status` to show
+}
+
 Options is cli.Cli { site as "SITE", action as "COMMAND" }
 Rollback is cli.Cli { reason as "--reason TEXT" }
+Reject is cli.Cli { reason as "--reason TEXT" }
 
-fn change(opened: Site, action: Action) -> Outcome {
+fn change(take locked: LockedSite, action: Action) -> Outcome {
   // These two only report success if the live release wasn't rejected when they last looked, which
   // was after any rejection of their own.
   claim if succeeds and result == :done and action is :recover | :prune {
@@ -215,13 +223,24 @@ fn change(opened: Site, action: Action) -> Outcome {
   claim never uses Log
 
   match action {
-    :deploy(build) => deploy_and_prune(opened, build.path())
-    :rollback(options) => deploy.roll_back(opened, options.reason)
-    :recover => report_rejected_live(opened, deploy.recover(opened))
-    :prune => recover_and_prune(opened)
+    :deploy(build) => deploy_and_prune(Site.open(locked), build.path())
+    :rollback(options) => deploy.roll_back(Site.open(locked), options.reason)
+    :reject(numbers, options) => back_out(locked, :reject(Set.of(numbers)), options.reason)
+    :recover => recover(Site.open(locked))
+    :prune => recover_and_prune(Site.open(locked))
     :status => :done  // It changes nothing.
   }
 }
+
+fn back_out(take locked: LockedSite, request: Request, reason: Str) -> Outcome {
+  plan = Plan(locked.snapshot(), request)
+  opened = Site.open(locked)
+  outcome = deploy.back_out(opened, plan, reason)
+  if opened.snapshot().rollback_target() is none { say("the site has no rollback target") }
+  report_rejected_live(opened, outcome)
+}
+
+fn recover(opened: Site) -> Outcome { report_rejected_live(opened, deploy.recover(opened)) }
 
 fn deploy_and_prune(opened: Site, build: Path) -> Outcome {
   outcome = deploy.deploy(opened, build)
@@ -270,7 +289,7 @@ fn run(path: Path, action: Action) -> u8 {
 }
 
 fn change_and_report(path: Path, action: Action) -> u8 {
-  outcome = change(Site.open(LockedSite.open(path)), action) catch e {
+  outcome = change(LockedSite.open(path), action) catch e {
     say("{e}")
     return 2
   }

@@ -7,8 +7,12 @@ pub data Snapshot {
   live: Number?,      // The release that the link names, unless the link or that folder is missing.
 }
 
+pub fn Snapshot.is_usable(self, number: Number) -> Bool {
+  @history.state_of(number) == :proven and @on_disk.has(number)
+}
+
 pub fn Snapshot.can_roll_back_to(self, number: Number) -> Bool {
-  @history.state_of(number) == :proven and @on_disk.has(number) and @live != number
+  @is_usable(number) and @live != number
 }
 
 // Returns the newest proven release, apart from the live one and those that have been removed.

@@ -1,0 +1,138 @@
+import server/scenarios { CommandResult, kill, main_host, run_command }
+import ./helpers {
+  checks_run, deploy, describe_site, fail_next, live_version, make_link, names_in, read_through,
+  rejections, remove_tree, set_keep, start_until_check, states, with_releases,
+}
+
+with scenarios
+
+// Returns the exit code, and the checks that the command ran.
+fn run(command: Str) -> (Int, Text) {
+  count = checks_run().size
+  exit_code = run_command("site {command}").exit_code
+  (exit_code, checks_run()[count..].join(", "))
+}
+
+fn kill_during(check: Str, command: Str) {
+  expect start_until_check(check, "site {command}").exit_code() is none
+  kill()
+}
+
+fn expect_refused(command: Str, why: Str) {
+  was = describe_site()
+  expect run_command("site {command}") == CommandResult { exit_code: 2, stderr: "flip: {why}\n" }
+  expect describe_site() == was
+}
+
+test "rejecting the live release and others goes back with one flip" {
+  with_releases(4, () => {
+    expect run_command("site reject {each("3 4", "4 3", "3 4 3")}") == CommandResult {
+      stderr: """
+        flip: rejecting release 4: rejected by hand
+        flip: rejecting release 3: rejected by hand
+        flip: went back to release 2
+
+        """,
+    }
+
+    expect live_version() == "2" and checks_run().last_items(2) == ["smoke 4", "smoke 2"]
+  })
+}
+
+test "rejecting other releases, with or without a folder, runs no check and prunes nothing" {
+  with_releases(4, () => {
+    remove_tree("site/releases/2")
+    set_keep(1)
+    expect run("reject 2") == (0, "") and run("reject 2 3 --reason slow") == (0, "")
+    expect rejections() == ["2 rejected by hand", "3 slow"]
+    expect live_version() == "4" and names_in("site/releases") == ["1", "3", "4"]
+  })
+}
+
+test "reject says when no rollback target is left, and repeating it needs no room" {
+  with_releases(2, () => {
+    command = "site reject {each(1, 2)}"
+    warning = "flip: the site has no rollback target\n"
+    result = run_command(command)
+    expect result.exit_code == 0 and result.stderr.ends_with(warning)
+    main_host().edit_disk(disk => disk.free_bytes = 0)
+    expect run_command(command) == CommandResult { stderr: warning }
+  })
+}
+
+test "a refused reject names the releases at fault, and doesn't even recover" {
+  with_releases(3, () => {
+    remove_tree("site/releases/1")
+    kill_during(each("unit", "smoke"), "deploy build")
+    expect_refused("reject 99 2 5 0 -1 99", "the history has no release -1, 0, 5, 99")
+    expect_refused("reject 3 2", "rejecting 2, 3 would leave no proven release with a folder")
+    remove_tree("site/releases")
+    expect_refused("reject 1", "there's no proven release with a folder")
+    expect run("reject") == (2, "")
+  })
+}
+
+test "a refusal makes no folder in a new site" {
+  with_releases(0, () => expect_refused("reject 1", "the history has no release 1"))
+}
+
+test "reject connects and checks the release that it goes back to, as any rollback does" {
+  with_releases(3, () => {
+    remove_tree("site/releases/1/public")
+    fail_next("smoke")
+    expect run("reject 2 3") == (3, "smoke 1") and states() == [:proven, :rejected, :rejected]
+    expect live_version() == "1" and read_through("site/current/public/uploads/cat.png") == "cat"
+  })
+}
+
+test "rejecting a release whose trial was killed doesn't run its checks" {
+  with_releases(2, () => {
+    kill_during("smoke", "deploy build")
+    expect run("reject 3") == (0, "smoke 2") and rejections() == ["3 rejected by hand"]
+  })
+}
+
+test "a trial that fails in recovery doesn't go back to a release that was named" {
+  with_releases(2, () => {
+    kill_during("smoke", "deploy build")
+    fail_next("smoke")
+    expect run("reject 2 --reason slow") == (1, "smoke 3, smoke 1")
+    expect rejections() == ["2 slow", "3 the check `smoke` exited with 1 after the flip"]
+  })
+}
+
+test "a lost link isn't restored to a release that was named" {
+  with_releases(3, () => {
+    remove_tree("site/current")
+    expect run("reject 3") == (0, "smoke 2") and live_version() == "2"
+  })
+}
+
+test "going back also ends a killed deploy that isn't live, with no second flip" {
+  with_releases(3, () => {
+    kill_during(each("unit", "smoke"), "deploy build")
+    make_link("releases/3", "site/current")
+    is_killed = each(false, true)
+    if is_killed { kill_during("smoke", "reject 3") }
+    expect run(if is_killed { "recover" } else { "reject 3" }) == (0, "smoke 2")
+    expect rejections() == ["3 rejected by hand", "4 its deploy was interrupted"]
+  })
+}
+
+test "rejecting a killed deploy that isn't live leaves nothing to recover" {
+  with_releases(2, () => {
+    kill_during(each("unit", "smoke"), "deploy build")
+    make_link("releases/2", "site/current")
+    expect run("reject 3") == (0, "") and rejections() == ["3 rejected by hand"]
+  })
+}
+
+test "a rejected release that's live is reported, and is only left if it's named" {
+  with_releases(2, () => {
+    fail_next("unit")
+    expect deploy("3") == 1
+    make_link("releases/3", "site/current")
+    expect run("reject 1") == (3, "") and live_version() == "3"
+    expect run("reject 3") == (0, "smoke 2") and live_version() == "2"
+  })
+}
