@@ -198,6 +198,7 @@ type Numbers = List<Int> where it.size > 0
 type Reason = Text where not it.is_blank(), "can't be blank"
 
 data Rollback {
+  to: Int?,                        // go to this proven release, and reject every newer one too
   reason: Reason = "rolled back",  // why, for `status` to show
 }
 
@@ -206,7 +207,7 @@ data Reject {
 }
 
 Options is cli.Cli { site as "SITE", action as "COMMAND" }
-Rollback is cli.Cli { reason as "--reason TEXT" }
+Rollback is cli.Cli { to as "--to N", reason as "--reason TEXT" }
 Reject is cli.Cli { reason as "--reason TEXT" }
 
 fn change(take locked: LockedSite, action: Action) -> Outcome {
@@ -224,7 +225,10 @@ fn change(take locked: LockedSite, action: Action) -> Outcome {
 
   match action {
     :deploy(build) => deploy_and_prune(Site.open(locked), build.path())
-    :rollback(options) => deploy.roll_back(Site.open(locked), options.reason)
+    :rollback(options) => match options.to {
+      some(target) => back_out(locked, :rollback_to(target), options.reason)
+      none => deploy.roll_back(Site.open(locked), options.reason)
+    }
     :reject(numbers, options) => back_out(locked, :reject(Set.of(numbers)), options.reason)
     :recover => recover(Site.open(locked))
     :prune => recover_and_prune(Site.open(locked))

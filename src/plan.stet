@@ -5,7 +5,7 @@ import ./history { Number }
 import ./snapshot { Snapshot }
 
 // Its numbers are as they were typed, so they may not be releases.
-pub type Request = reject(Set<Int>)
+pub type Request = rollback_to(Int) | reject(Set<Int>)
 
 pub data Plan {
   rejections: List<Number>,  // The request's releases that aren't rejected yet, newest first.
@@ -15,28 +15,40 @@ pub data Plan {
 // Fails if the request is refused.
 pub fn Plan.new(site: Snapshot, request: Request) -> Plan {
   match request {
+    :rollback_to(target) => require_usable(site, target)
     :reject(numbers) => require_known(site, numbers.keys())
   }
 
   newest_first = site.history.releases.map(release => release.number).reversed()
   usable = newest_first.filter(number => site.is_usable(number))
   if usable.is_empty() { fail error.other("there's no proven release with a folder") }
-  if usable.all(number => request.covers(number)) {
+  if usable.all(number => request.covers(site, number)) {
     fail error.other("rejecting {list(usable)} would leave no proven release with a folder")
   }
 
   Plan {
     rejections: newest_first.filter(
-      number => request.covers(number) and site.history.state_of(number) != :rejected
+      number => request.covers(site, number) and site.history.state_of(number) != :rejected
     ),
-    goes_back: site.live is some(live) and request.covers(live),
+    goes_back: site.live is some(live) and request.covers(site, live),
   }
 }
 
-fn Request.covers(self, number: Number) -> Bool {
+fn Request.covers(self, site: Snapshot, number: Number) -> Bool {
   match self {
+    :rollback_to(target) => number > target or (site.live == number and number != target)
     :reject(numbers) => numbers.has(number)
   }
+}
+
+fn require_usable(site: Snapshot, number: Int) {
+  require_known(site, [number])
+  state = site.history.releases[number - 1].state
+  if state != :proven {
+    fail error.other("release {number} is {state}, and not proven")
+  }
+
+  if not site.on_disk.has(number) { fail error.other("release {number} has no folder") }
 }
 
 fn require_known(site: Snapshot, numbers: [Int]) {

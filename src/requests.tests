@@ -49,9 +49,9 @@ test "rejecting other releases, with or without a folder, runs no check and prun
   })
 }
 
-test "reject says when no rollback target is left, and repeating it needs no room" {
+test "a request says when no rollback target is left, and repeating it needs no room" {
   with_releases(2, () => {
-    command = "site reject {each(1, 2)}"
+    command = "site {each("reject 1", "reject 2", "rollback --to 1")}"
     warning = "flip: the site has no rollback target\n"
     result = run_command(command)
     expect result.exit_code == 0 and result.stderr.ends_with(warning)
@@ -73,7 +73,8 @@ test "a refused reject names the releases at fault, and doesn't even recover" {
 }
 
 test "a refusal makes no folder in a new site" {
-  with_releases(0, () => expect_refused("reject 1", "the history has no release 1"))
+  command = each("reject 1", "rollback --to 1")
+  with_releases(0, () => expect_refused(command, "the history has no release 1"))
 }
 
 test "reject connects and checks the release that it goes back to, as any rollback does" {
@@ -134,5 +135,51 @@ test "a rejected release that's live is reported, and is only left if it's named
     make_link("releases/3", "site/current")
     expect run("reject 1") == (3, "") and live_version() == "3"
     expect run("reject 3") == (0, "smoke 2") and live_version() == "2"
+  })
+}
+
+test "rollback --to rejects every newer release, whatever its state, and checks only its target" {
+  with_releases(5, () => {
+    expect run("reject 4 --reason slow") == (0, "")
+    remove_tree("site/releases/3")
+    kill_during(each("unit", "smoke"), "deploy build")
+    if each(false, true) { remove_tree("site/current") }
+    (option, reason) = each(("", "rolled back"), ("--reason bug", "bug"))
+    expect run("rollback --to 2 {option}") == (0, "smoke 2") and run("rollback --to 2") == (0, "")
+    expect rejections() == ["3 {reason}", "4 slow", "5 {reason}", "6 {reason}"]
+    expect live_version() == "2"
+  })
+}
+
+test "rollback --to rejects an older release that's live, but never its target" {
+  with_releases(4, () => {
+    (live, checks, rejected) = each((1, "smoke 3", "1 rolled back, "), (3, "", ""))
+    make_link("releases/{live}", "site/current")
+    expect run("rollback --to 3") == (0, checks) and live_version() == "3"
+    expect rejections().join(", ") == "{rejected}4 rolled back"
+  })
+}
+
+test "rollback --to finishes a killed rollback, or goes on past it" {
+  with_releases(3, () => {
+    kill_during("smoke", "rollback")
+    target = each(1, 2)
+    expect run("rollback --to {target}") == (0, "smoke {target}") and run("recover") == (0, "")
+    expect live_version() == "{target}"
+  })
+}
+
+test "rollback --to is refused unless its target is proven and has a folder, before any recovery" {
+  with_releases(3, () => {
+    expect run("reject 2") == (0, "")
+    remove_tree("site/releases/1")
+    (check, state) = each(("unit", "prepared"), ("smoke", "tried"))
+    kill_during(check, "deploy build")
+    expect_refused("rollback --to 1", "release 1 has no folder")
+    expect_refused("rollback --to 2", "release 2 is rejected, and not proven")
+    expect_refused("rollback --to 4", "release 4 is {state}, and not proven")
+    for number in [Int.min_value(), 0, 5, Int.max_value()] {
+      expect_refused("rollback --to {number}", "the history has no release {number}")
+    }
   })
 }

@@ -108,7 +108,7 @@ test "a rollback's reason is reported, and status shows it on one line" {
 test "a blank reason is refused" {
   with_site(() => {
     expect deploy("one") == 0 and deploy("two") == 0
-    command = each("rollback", "reject 2")
+    command = each("rollback", "rollback --to 1", "reject 2")
     result = run_command("site {command} --reason '{each("", " ", "\t\n", "\u{a0}")}'")
     expect result.exit_code == 2 and result.stderr.contains("blank") and rejections() == []
   })
