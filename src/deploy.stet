@@ -1,11 +1,10 @@
 // Moves a site from one release to another.
-import error
 import io
 import system
 import ./checks { Phase, Verdict }
 import ./history { History, Number }
 import ./output { say }
-import ./plan { Plan }
+import ./plan { Plan, release_to_leave }
 import ./site { Site }
 
 const interrupted = "its deploy was interrupted"
@@ -57,13 +56,7 @@ pub fn roll_back(site: Site, reason: Str) -> Outcome {
     some(:go_back | :abandon_trial(_)) => return recover(site)
   }
 
-  snapshot = site.snapshot()
-  live = snapshot.live else fail error.other("no release is live")
-  if snapshot.rollback_target() is none {
-    fail error.other("there's no proven release to roll back to")
-  }
-
-  start_going_back(site, live, reason)
+  start_going_back(site, release_to_leave(site.snapshot()), reason)
   finish_going_back(site)
 }
 

@@ -6,7 +6,7 @@ import ./checks { Phase }
 import ./deploy { Outcome }
 import ./history { History }
 import ./output { Output, say }
-import ./plan { Plan, Request }
+import ./plan { Plan, Request, foretell }
 import ./prune
 import ./relay { Relay }
 import ./site { LockedSite, Site }
@@ -200,10 +200,12 @@ type Reason = Text where not it.is_blank(), "can't be blank"
 data Rollback {
   to: Int?,                        // go to this proven release, and reject every newer one too
   reason: Reason = "rolled back",  // why, for `status` to show
+  dry_run: Bool,                   // print what would happen, and change nothing
 }
 
 data Reject {
   reason: Reason = "rejected by hand",  // why, for `status` to show
+  dry_run: Bool,                        // print what would happen, and change nothing
 }
 
 Options is cli.Cli { site as "SITE", action as "COMMAND" }
@@ -283,9 +285,32 @@ fn show_status(path: Path) {
   relay.write_or_drop(:output, status.describe(snapshot, is_busy))
 }
 
+fn Action.dry_run_request(self) -> Request? {
+  match self {
+    :rollback(options) if options.dry_run => match options.to {
+      some(target) => :rollback_to(target)
+      none => :rollback
+    }
+    :reject(numbers, options) if options.dry_run => :reject(Set.of(numbers))
+    else => none
+  }
+}
+
+// It takes the lock, to be refused as the real request would be, but doesn't hold it for a slow
+// reader.
+fn show_dry_run(path: Path, request: Request) {
+  snapshot = LockedSite.open(path).snapshot()
+  relay.write_or_drop(:output, status.describe_forecast(foretell(snapshot, request)))
+}
+
 fn run(path: Path, action: Action) -> u8 {
   if action is :status {
     show_status(path)
+    return 0
+  }
+
+  if action.dry_run_request() is some(request) {
+    show_dry_run(path, request)
     return 0
   }
 

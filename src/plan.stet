@@ -5,16 +5,19 @@ import ./history { Number }
 import ./snapshot { Snapshot }
 
 // Its numbers are as they were typed, so they may not be releases.
-pub type Request = rollback_to(Int) | reject(Set<Int>)
+pub type Request = rollback | rollback_to(Int) | reject(Set<Int>)
 
 pub data Plan {
   rejections: List<Number>,  // The request's releases that aren't rejected yet, newest first.
   goes_back: Bool,           // Whether the live release is among the request's.
 }
 
+pub data Forecast { rejections: List<Number>, afterward: Snapshot }
+
 // Fails if the request is refused.
 pub fn Plan.new(site: Snapshot, request: Request) -> Plan {
   match request {
+    :rollback => _ = release_to_leave(site)
     :rollback_to(target) => require_usable(site, target)
     :reject(numbers) => require_known(site, numbers.keys())
   }
@@ -34,10 +37,40 @@ pub fn Plan.new(site: Snapshot, request: Request) -> Plan {
   }
 }
 
+// Works out what a request would do, for a dry run.
+pub fn foretell(site: Snapshot, request: Request) -> Forecast {
+  // A plain rollback recovers before it's judged, and the others afterward.
+  if request is :rollback { require_recovered(site) }
+  plan = Plan(site, request)
+  require_recovered(site)
+
+  var afterward = site
+  afterward.history.reject_all(plan.rejections, "foretold")
+  if plan.goes_back { afterward.live = afterward.way_back() }
+  Forecast { rejections: plan.rejections, afterward }
+}
+
+// Returns the release that a plain rollback rejects, and fails if that's refused.
+pub fn release_to_leave(site: Snapshot) -> Number {
+  live = site.live else fail error.other("no release is live")
+  if site.rollback_target() is none {
+    fail error.other("there's no proven release to roll back to")
+  }
+
+  live
+}
+
 fn Request.covers(self, site: Snapshot, number: Number) -> Bool {
   match self {
+    :rollback => site.live == number
     :rollback_to(target) => number > target or (site.live == number and number != target)
     :reject(numbers) => numbers.has(number)
+  }
+}
+
+fn require_recovered(site: Snapshot) {
+  if site.next_repair() is some(repair) {
+    fail error.other("the site needs recovery, whose result can't be foretold: {repair}")
   }
 }
 

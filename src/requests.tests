@@ -1,4 +1,4 @@
-import server/scenarios { CommandResult, kill, main_host, run_command }
+import server/scenarios { CommandResult, kill, main_host, run_command, write_file }
 import ./helpers {
   checks_run, deploy, describe_site, fail_next, live_version, make_link, names_in, read_through,
   rejections, remove_tree, set_keep, start_until_check, states, with_releases,
@@ -18,9 +18,11 @@ fn kill_during(check: Str, command: Str) {
   kill()
 }
 
+// Its dry run is refused in the same way.
 fn expect_refused(command: Str, why: Str) {
   was = describe_site()
-  expect run_command("site {command}") == CommandResult { exit_code: 2, stderr: "flip: {why}\n" }
+  refusal = CommandResult { exit_code: 2, stderr: "flip: {why}\n" }
+  for option in ["--dry-run", ""] { expect run_command("site {command} {option}") == refusal }
   expect describe_site() == was
 }
 
@@ -181,5 +183,71 @@ test "rollback --to is refused unless its target is proven and has a folder, bef
     for number in [Int.min_value(), 0, 5, Int.max_value()] {
       expect_refused("rollback --to {number}", "the history has no release {number}")
     }
+  })
+}
+
+test "a dry run changes nothing, and says what the request then does" {
+  (command, rejected, link) = each(
+    ("rollback", "reject: 5\n", "live: 4\nrollback target: 3\n"),
+    ("rollback --to 3", "reject: 5\nreject: 4\n", "live: 3\nrollback target: 1\n"),
+    ("rollback --to 5 --reason bug", "", "live: 5\nrollback target: 4\n"),
+    ("reject 1 2 4 3", "reject: 4\nreject: 3\nreject: 1\n", "live: 5\nrollback target: none\n"),
+  )
+  with_releases(5, () => {
+    expect run("reject 2") == (0, "")
+    was = describe_site()
+    expect run_command("site {command} --dry-run") == CommandResult { stdout: rejected + link }
+    expect describe_site() == was
+    expect run(command).0 == 0 and run_command("site status").stdout.starts_with(link)
+  })
+}
+
+test "a dry run doesn't list a live release that's already rejected, and still exits with 0" {
+  (command, link) = each(
+    ("rollback", "live: 2\nrollback target: 1\n"),
+    ("reject 1", "reject: 1\nlive: 3\nrollback target: 2\n"),
+  )
+  with_releases(3, () => {
+    expect run("rollback").0 == 0
+    make_link("releases/3", "site/current")
+    expect run_command("site {command} --dry-run") == CommandResult { stdout: link }
+  })
+}
+
+test "a plain rollback's dry run is refused as the rollback is" {
+  with_releases(1, () => {
+    expect_refused("rollback", "there's no proven release to roll back to")
+    remove_tree("site/releases/1")
+    expect_refused("rollback", "no release is live")
+  })
+}
+
+fn each_request() -> Str { each("rollback", "rollback --to 1", "reject 2") }
+
+test "a dry run is refused while another run has the site, or the settings are wrong" {
+  with_releases(3, () => {
+    command = each_request()
+    process = start_until_check("smoke", "site deploy build")
+    expect_refused(command, "another run is changing this site")
+    expect process.wait_for_exit(1m) == 0
+
+    write_file("site/flip.json", `{"kept": 1}`)
+    result = run_command("site {command} --dry-run")
+    expect result.exit_code == 2 and result == run_command("site {command}")
+  })
+}
+
+test "a dry run is refused while the site needs recovery" {
+  with_releases(3, () => {
+    match each("deploy", "rollback", "link") {
+      "deploy" => kill_during(each("unit", "smoke"), "deploy build")
+      "rollback" => kill_during("smoke", "rollback")
+      else => remove_tree("site/current")
+    }
+
+    was = describe_site()
+    result = run_command("site {each_request()} --dry-run")
+    expect result.exit_code == 2 and result.stdout == "" and result.stderr.contains("recovery")
+    expect describe_site() == was
   })
 }

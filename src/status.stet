@@ -1,11 +1,11 @@
 // Describes a site for a person to read.
 import printf
 import ./history { Number, Release }
+import ./plan { Forecast }
 import ./snapshot { Snapshot }
 
 pub fn describe(site: Snapshot, is_busy: Bool) -> Text {
-  var text = "live: {number_or_none(site.live)}\n"
-  text.add("rollback target: {number_or_none(site.rollback_target())}\n")
+  var text = describe_link(site)
   if is_busy {
     text.add("another run is changing this site\n")
   } else if site.next_repair() is some(repair) {
@@ -20,6 +20,15 @@ pub fn describe(site: Snapshot, is_busy: Bool) -> Text {
   }
 
   text
+}
+
+pub fn describe_forecast(forecast: Forecast) -> Text {
+  lines = forecast.rejections.map(number => "reject: {number}\n")
+  lines.join("") + describe_link(forecast.afterward)
+}
+
+fn describe_link(site: Snapshot) -> Text {
+  "live: {number_or_none(site.live)}\nrollback target: {number_or_none(site.rollback_target())}\n"
 }
 
 fn number_or_none(number: Number?) -> Text { number.map(known => "{known}") else "none" }
