@@ -5,7 +5,7 @@ import sim
 import server/scenarios { check_concurrent, kill, main_host, power_loss, run_command }
 import ./helpers {
   build, checks_run, remove_tree, deploy, live_version, make_folder, make_link, set_keep, names_in,
-  read_through, states, version_in, start_until_check, with_site,
+  read_through, rejections, states, version_in, start_until_check, with_releases, with_site,
 }
 
 with scenarios
@@ -63,6 +63,50 @@ test "whatever fails in a rollback, the site goes back one release or none" {
       expect live_version() == "two" and states() == [:proven, :proven, :rejected]
     }
   })
+}
+
+// Runs a request with faults, and then repeats it. Its own rejections have the reason "bug".
+fn check_request(command: Str, final_live: Str, final_rejections: [Text]) {
+  (was_live, count) = (read_through("site/current/app"), checks_run().size)
+  exit_code = simulate(() => run_command("site {command} --reason bug")).exit_code
+  live = read_through("site/current/app")
+  expect live == was_live or live == final_live
+  if live is not none { expect_whole() }
+  made = rejections().filter(line => line.ends_with("bug"))
+  expect made == final_rejections.filter(line => line.ends_with("bug"))
+    or (made.is_empty() and exit_code != 0 and live == was_live)
+
+  expect run_command("site {command} --reason bug").exit_code == 0
+  power_loss()
+  expect live_version() == final_live and rejections() == final_rejections
+  expect checks_run()[count..].all(check => check == "smoke {final_live}")
+  expect not run_command("site status").stdout.contains("needs recovery")
+}
+
+test "whatever fails in a request, it rejects all or none, and repeating it finishes it" {
+  set_time_limit(120s)
+  with_releases(3, () => {
+    check_request(each("rollback --to 1", "reject 2 3"), "1", ["2 bug", "3 bug"])
+  })
+}
+
+test "whatever fails in a request after a killed deploy, repeating it finishes both" {
+  set_time_limit(120s)
+  with_releases(3, () => {
+    _ = start_until_check("smoke", "site deploy build")
+    kill()
+    if each(true, false) {
+      make_link("releases/3", "site/current")
+    } else {
+      remove_tree("site/current")
+    }
+
+    check_request("reject 2 3", "1", ["2 bug", "3 bug", "4 its deploy was interrupted"])
+  })
+}
+
+test "whatever fails in rejecting releases that aren't live, the link stays" {
+  with_releases(4, () => check_request("reject 2 3", "4", ["2 bug", "3 bug"]))
 }
 
 test "whatever fails in connecting on the way back, the link lasts or a run has named the path" {
@@ -141,6 +185,15 @@ test "two commands at once act as if one ran after the other" {
     check_concurrent(each(Command.all).line, each(Command.all).line, reads: ["site status"], busy: [
       "another run",
     ])
+  })
+}
+
+test "two requests at once act as if one ran after the other, so a proven release is left" {
+  set_time_limit(120s)
+  with_releases(3, () => {
+    other = each("reject 1", "reject 1 --dry-run", "deploy build")
+    (first, second) = each(("rollback --to 1", other), (other, "rollback --to 1"))
+    check_concurrent("site {first}", "site {second}", reads: ["site status"], busy: ["another run"])
   })
 }
 

@@ -2,8 +2,8 @@
 import exec { Script }
 import server/scenarios { kill, run_command }
 import ./helpers {
-  build, fail_next, live_version, make_link, names_in, next_check, remove_tree, set_keep,
-  start_until_check, states, with_site,
+  build, checks_run, fail_next, live_version, make_link, names_in, next_check, remove_tree,
+  set_keep, start_until_check, states, with_site,
 }
 import ./history { State }
 
@@ -14,11 +14,15 @@ const keep = 2
 type Fate = passes | fails_before | fails_after | killed_before | killed_after
 type Early = Int where 1 <= it <= 3  // With so few, steps often name the same release.
 
+type Named = Int where 1 <= it <= 5
+type Request = rollback_to(Early) | reject(Named, Named) | reject_live
+
 type Step =
   | deploy(Fate)
   | deploy_two
   | rollback
   | killed_rollback
+  | request(Request, is_killed: Bool)
   | recover
   | prune
   | move_link(Early)
@@ -109,6 +113,90 @@ fn Model.roll_back(edit self) -> Int {
   0
 }
 
+// Returns the request's command, and its releases unless it's refused.
+fn Model.judge(self, request: Request) -> (Text, List<Int>?) {
+  match request {
+    :rollback_to(target) => {
+      var numbers = List<Int>()
+      for number in target + 1..=@states.size { numbers.push(number) }
+      if @live is some(live) and live < target { numbers.push(live) }
+      ("rollback --to {target}", if @proven().has(target) { numbers } else { none })
+    }
+    :reject(a, b) => {
+      numbers: List<Int> = [a, b]
+      is_allowed = max(a, b) <= @states.size and @proven().any(number => not numbers.has(number))
+      ("reject {a} {b}", if is_allowed { numbers } else { none })
+    }
+    :reject_live => {
+      live = @live else 0
+      numbers: List<Int> = [live]
+      ("reject {live}", if live > 0 and @target() is not none { numbers } else { none })
+    }
+  }
+}
+
+// Rejects the releases, and leaves the rest of the request to `recover`.
+fn Model.reject(edit self, numbers: [Int]) {
+  for number in numbers { @states[number - 1] = :rejected }
+  if @unfinished != :going_back and numbers.has(@states.size) { @unfinished = :nothing }
+  if @live is some(live) and numbers.has(live) {
+    if @unfinished == :checks_before { @set_latest(:rejected) }
+    @live = @proven().max()
+    @unfinished = :going_back
+  }
+}
+
+fn or_none(number: Int?) -> Text {
+  if number is some(known) { "{known}" } else { "none" }
+}
+
+// `now` is the site after the real request, or none if that's refused.
+fn expect_foretold(command: Str, was: Model, now: Model?) {
+  result = run_command("site {command} --dry-run")
+  if now is some(model) and was.unfinished == :nothing and not was.is_going_back() {
+    var lines = ""
+    for index, state in reverse was.states {
+      if model.states[index] != state { lines.add("reject: {index + 1}\n") }
+    }
+
+    lines.add("live: {or_none(model.live)}\nrollback target: {or_none(model.target())}\n")
+    expect (result.exit_code, result.stdout) == (0, lines)
+  } else {
+    expect (result.exit_code, result.stdout) == (2, "")
+  }
+}
+
+fn roll_back_both(edit model: Model) {
+  was = model
+  exit_code = model.roll_back()
+  expect_foretold("rollback", was, if exit_code == 0 { model } else { none })
+  expect run_command("site rollback").exit_code == exit_code
+}
+
+// If it's killed, it's repeated.
+fn request_both(edit model: Model, request: Request, is_killed: Bool) {
+  was = model
+  (command, verdict) = model.judge(request)
+  numbers = verdict else {
+    expect_foretold(command, was, none)
+    expect run_command("site {command}").exit_code == 2
+    return
+  }
+
+  model.reject(numbers)
+  runs_check = model.unfinished == :trial or model.is_going_back()
+  model.recover()
+  expect_foretold(command, was, model)
+  if is_killed and runs_check { kill_during("smoke", "site {command}") }
+
+  count = checks_run().size
+  result = run_command("site {command}")
+  live = model.live else panic("a proven release was left")
+  expect result.exit_code == if model.states[live - 1] == :rejected { 3 } else { 0 }
+  expect result.stderr.contains("no rollback target") == (model.target() is none)
+  expect checks_run()[count..].join(", ") == if runs_check { "smoke {live}" } else { "" }
+}
+
 fn kill_during(check: Str, command: Str) {
   expect start_until_check(check, command).exit_code() is none
   kill()
@@ -130,7 +218,8 @@ fn take_step(edit model: Model, step: Step) {
   match step {
     :deploy(fate) => deploy_both(edit model, fate)
     :deploy_two => for _ in 0..2 { deploy_both(edit model, :passes) }
-    :rollback => expect run_command("site rollback").exit_code == model.roll_back()
+    :request(request, is_killed) => request_both(edit model, request, is_killed)
+    :rollback => roll_back_both(edit model)
     :killed_rollback => if model.roll_back() == 0 {
       kill_during("smoke", "site rollback")
       model.unfinished = :going_back
