@@ -1,6 +1,6 @@
 #!/bin/sh
 # Deploys and prunes a build of 20,000 files and 100 MB, on a site with 50,000 uploads and a history
-# of 10,000 releases.
+# of 10,000 releases. Then it backs out all but one of those.
 set -eu
 
 mkdir -p build site/.flip site/shared/uploads
@@ -21,3 +21,16 @@ diff -r -x uploads build site/current/
 [ "$(ls site/current/uploads/ | wc -l)" = 50000 ]
 "$PROGRAM" site rollback 2> log
 [ "$(readlink site/current)" = releases/10002 ]
+
+mkdir site/releases/1
+
+# This is more than a pipe holds, and the site isn't locked while it waits for its reader.
+"$PROGRAM" site rollback --to 1 --dry-run |
+  { read -r _ && "$PROGRAM" site recover < /dev/null && cat; } > out
+[ "$(grep -c reject out)" = 10000 ]
+
+"$PROGRAM" site reject $(seq 2 2 10000) 2> log
+[ "$(grep -c 'rejected by hand' log)" = 5000 ]
+"$PROGRAM" site rollback --to 1 2> log
+[ "$(grep -c 'rolled back' log)" = 5001 ]
+[ "$(readlink site/current)" = releases/1 ]

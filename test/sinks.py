@@ -50,8 +50,8 @@ SETTINGS = {
     "checks_after": [PRINT + " && echo $FLIP_RELEASE >> ../../restarts", "[ $FLIP_RELEASE != 3 ]"],
     "check_timeout_seconds": 20,
 }
-COMMANDS = ["deploy build"] * 3 + ["rollback", "rollback", "recover", "prune"]
-CODES = [0, 0, 1, 0, 2, 0, 0]
+COMMANDS = ["deploy build"] * 3 + ["rollback", "rollback", "reject 2", "recover", "prune"]
+CODES = [0, 0, 1, 0, 2, 0, 0, 0]
 SITE = ("releases/1", ["proven", "rejected", "rejected"], ["1", "2", "3", "2", "1"])
 
 
@@ -64,7 +64,7 @@ def try_sink(kind, streams):
     stdout, stderr = (sink if stream in streams else subprocess.DEVNULL for stream in (1, 2))
     cases = list(zip(COMMANDS, CODES))
     if not kind.startswith("unread"):  # These only print, so they wait for their reader.
-        cases += [("status", 0), ("--help", 0), ("nonsense", 2)]
+        cases += [("status", 0), ("--help", 0), ("reject 2 --dry-run", 0), ("nonsense", 2)]
 
     for command, expected in cases:
         line = f'exec timeout -s KILL 30 "$PROGRAM" "$0" {command} {closing}'
