@@ -32,7 +32,9 @@ flip site status
 |-|-|
 | `deploy BUILD` | Copies the build (*prepared*), runs `checks_before` (*tried*), flips, and runs `checks_after` (*proven*). A failed check makes it *rejected*. If it succeeds, it prunes. |
 | `rollback` | Rejects the live release, flips to the newest proven one, and runs `checks_after` there. |
-| `recover` | After a kill, finishes the trial or goes back. `deploy`, `rollback` and `prune` recover by themselves. |
+| `rollback --to N` | Rejects every release newer than N, and the live one unless that's N. It's refused unless N is proven and has a folder. |
+| `reject N...` | Rejects these releases, live or not. It's refused if one isn't in the history, or if no proven release with a folder would be left. |
+| `recover` | After a kill, finishes the trial or goes back. `deploy`, `rollback`, `reject` and `prune` recover by themselves. |
 | `prune` | Removes old releases. It keeps the live one, its rollback target, the newest `keep` proven ones, and any that a link in those or in `shared/` leads into or through. It also keeps the latest one, and any that has files of its own at a shared path. |
 | `status` | Shows the live release, its rollback target and the history. It changes nothing. |
 
@@ -48,7 +50,29 @@ flip site status
 | 0 | It's done. |
 | 1 | The release on trial was rejected, and isn't live. |
 | 2 | The command was refused, or a file operation failed. `status` says whether the site needs recovery. |
-| 3 | The release that it went back to failed its checks or has an unconnected shared path, or there was no proven release to go back to. `recover` and `prune` also exit with 3 if they end with a rejected release live. They leave the link there, and `prune` still prunes. |
+| 3 | The release that it went back to failed its checks or has an unconnected shared path, or there was no proven release to go back to. `recover`, `prune`, `reject` and `rollback --to` also exit with 3 if they end with a rejected release live. They leave the link there, and `prune` still prunes. |
+
+### Backing out several releases
+`rollback --to` and `reject` are judged on the site as it's found, and a refusal changes nothing.
+Otherwise all of the rejections are saved at once, before any recovery. If the live release is among
+them, the site goes back with one flip, to the newest proven release that's left. If not, the link
+stays and no check runs, except as recovery requires. Both say if no rollback target is left, and
+neither prunes. After a kill, just repeat the command.
+
+These two, and a plain `rollback`, take:
+
+| Option | Meaning |
+|-|-|
+| `--reason TEXT` | What `status` shows for each release that's newly rejected. It can't be blank. The default is "rolled back", or for `reject`, "rejected by hand". A release that's already rejected keeps its first reason. |
+| `--dry-run` | Prints what would happen, since a rejection is final. It changes nothing and runs no check. It's refused if the real request would be, or if the site needs recovery. |
+
+```
+$ flip site rollback --to 3 --dry-run
+reject: 5
+reject: 4
+live: 3
+rollback target: 1
+```
 
 ### Shared paths
 A shared path is *connected* if it leads to the same existing file or folder as its name in
@@ -71,7 +95,7 @@ rest, and stays for as long as anything that a check left running may print.
 ### Limits
 | Limit | What you can do |
 |-|-|
-| No space is reserved, so a full disk may refuse a `rollback`, or a `prune` that has to recover first. | Try `prune`, which otherwise needs no room. If that's refused, free a little space by hand, and run the command again. To be ready, keep a spare file on that disk to delete. |
+| No space is reserved, so a full disk may refuse a `rollback`, a `reject`, or a `prune` that has to recover first. | Try `prune`, which otherwise needs no room. If that's refused, free a little space by hand, and run the command again. To be ready, keep a spare file on that disk to delete. |
 | No list of a release's files is kept. A release that someone has edited or emptied is still a rollback target, and a file that leaves the build during the copy is left out. | Let the build finish first. Have your checks test the files, as with `sha256sum -c` on a list in the build. Remove a damaged release's whole folder, and a rollback skips it. |
 | Checks have no default time limit, even during recovery. One that hangs holds up the site's next deploy too. | Set `check_timeout_seconds`. If a run is already stuck, stop it, set that, and run it again. After a killed trial, `rollback` also skips that release's checks. |
 

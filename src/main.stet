@@ -184,6 +184,8 @@ spec fn is_going_back_saved() -> Bool {
 }
 
 // Deploys to a site by flipping its link `current` between release folders.
+// `rollback --to N` goes straight back to release N.
+// `rollback` and `reject` take `--reason TEXT` and `--dry-run`, as their own --help describes.
 data Options { site: cli.File, action: Action }
 
 type Action =

@@ -87,3 +87,10 @@ test "how the link is spelled makes no difference to a command, whatever has bee
     expect run_command("site status") == expected
   })
 }
+
+test "the help gives each form of a request" {
+  with_two_releases(() => {
+    help = run_command("--help").stdout
+    expect help.contains(each("rollback --to N", "reject N...", "--reason TEXT", "--dry-run"))
+  })
+}
