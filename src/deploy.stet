@@ -1,5 +1,6 @@
 // Moves a site from one release to another.
 import io
+import json
 import system
 import ./checks { Phase, Verdict }
 import ./history { History, Number }
@@ -63,6 +64,26 @@ pub fn roll_back(site: Site, reason: Str) -> Outcome {
 // One save has all of the rejections, and comes before any flip or check. So a kill can't split
 // them, and recovery can't go back to one.
 pub fn back_out(site: Site, plan: Plan, reason: Str) -> Outcome {
+  // The first history that's saved has them all.
+  claim before json.encode<History>(saved) {
+    Site.record returned _
+      or every number in plan.rejections { saved.state_of(number) == :rejected }
+  }
+
+  claim before Site.flip(_, _) { are_rejections_saved(plan) }
+  claim before Site.run_checks(_, _, _) { are_rejections_saved(plan) }
+  claim if succeeds { are_rejections_saved(plan) }
+
+  // No proven release is lost unless it was asked for.
+  claim before History.reject(_, number, _) {
+    plan.rejections.has(number) or was_seen_undecided(number)
+  }
+
+  // The application isn't restarted on any release along the way.
+  claim if plan.goes_back {
+    Site.flip.calls.size <= 1 and Site.run_checks.calls.size <= 1
+  }
+
   for number in plan.rejections { say_rejected(number, reason) }
   if not plan.goes_back {
     if not plan.rejections.is_empty() {
@@ -211,4 +232,9 @@ spec fn was_seen_undecided(number: Int) -> Bool {
       release => release.number == number and release.state is :prepared | :tried
     )
   }
+}
+
+spec fn are_rejections_saved(plan: Plan) -> Bool {
+  plan.rejections.is_empty()
+    or (History.reject_all(numbers: plan.rejections) returned _ and Site.record returned _)
 }

@@ -106,7 +106,14 @@ pub fn History.reject(edit self, number: Number, reason: Str) {
 }
 
 pub fn History.reject_all(edit self, numbers: [Number], reason: Str) {
-  for number in numbers { @reject(number, reason) }
+  claim succeeds == every number in numbers { number <= (old @releases).size }
+  claim if succeeds { rejects_just(numbers, old self, self) }
+
+  for at, number in numbers {
+    invariant rejects_just(numbers[..at], old self, self)
+
+    @reject(number, reason)
+  }
 }
 
 pub fn History.start_going_back(edit self) {
@@ -127,5 +134,18 @@ spec fn changes_only(number: Int, was: History, now: History) -> Bool {
     and now.releases.size <= max(was.releases.size, number)
     and every index, release in was.releases {
       index + 1 == number or now.releases.get(index) == release
+    }
+}
+
+// These releases are rejected. The others, and any that already were, are exactly as before.
+spec fn rejects_just(numbers: [Number], was: History, now: History) -> Bool {
+  now.is_going_back == was.is_going_back
+    and now.releases.size == was.releases.size
+    and every index, release in was.releases {
+      if numbers.has(index + 1) and release.state != :rejected {
+        now.releases[index].state == :rejected
+      } else {
+        now.releases[index] == release
+      }
     }
 }

@@ -215,9 +215,11 @@ Rollback is cli.Cli { to as "--to N", reason as "--reason TEXT" }
 Reject is cli.Cli { reason as "--reason TEXT" }
 
 fn change(take locked: LockedSite, action: Action) -> Outcome {
-  // These two only report success if the live release wasn't rejected when they last looked, which
+  // These only report success if the live release wasn't rejected when they last looked, which
   // was after any rejection of their own.
-  claim if succeeds and result == :done and action is :recover | :prune {
+  claim if succeeds
+      and result == :done
+      and action is :recover | :prune | :reject(_, _) | :rollback(Rollback { to: some(_), .. }) {
     last Site.snapshot returned seen
       and (if seen.live is some(live) { seen.history.state_of(live) != :rejected })
       and (after History.reject(_, _, _) returned _ { Site.snapshot returned _ })
@@ -241,6 +243,10 @@ fn change(take locked: LockedSite, action: Action) -> Outcome {
 }
 
 fn back_out(take locked: LockedSite, request: Request, reason: Str) -> Outcome {
+  // A request that's refused changes nothing, and no request prunes.
+  claim before Site.open(_) { Plan.new returned _ }
+  claim never uses prune.prune
+
   plan = Plan(locked.snapshot(), request)
   opened = Site.open(locked)
   outcome = deploy.back_out(opened, plan, reason)
@@ -306,6 +312,12 @@ fn show_dry_run(path: Path, request: Request) {
 }
 
 fn run(path: Path, action: Action) -> u8 {
+  // Without a Site, a dry run can't change a file or run a check.
+  claim if action is :rollback(Rollback { dry_run: true, .. })
+      | :reject(_, Reject { dry_run: true, .. }) {
+    Site.open never called
+  }
+
   if action is :status {
     show_status(path)
     return 0

@@ -16,6 +16,34 @@ pub data Forecast { rejections: List<Number>, afterward: Snapshot }
 
 // Fails if the request is refused.
 pub fn Plan.new(site: Snapshot, request: Request) -> Plan {
+  claim succeeds == is_allowed(site, request)
+
+  // It rejects exactly what the request names, and goes back only if that includes the live
+  // release.
+  claim if succeeds {
+    every release in site.history.releases {
+      result.rejections.has(release.number)
+        == (is_named(site, request, release.number) and release.state != :rejected)
+    }
+  }
+
+  claim if succeeds {
+    every number in result.rejections { number <= site.history.releases.size }
+  }
+
+  claim if succeeds {
+    result.goes_back == (site.live is some(live) and is_named(site, request, live))
+  }
+
+  // Whatever is asked, the team still has a release to run.
+  claim if succeeds {
+    any release in site.history.releases {
+      release.state == :proven
+        and site.on_disk.has(release.number)
+        and not result.rejections.has(release.number)
+    }
+  }
+
   match request {
     :rollback => _ = release_to_leave(site)
     :rollback_to(target) => require_usable(site, target)
@@ -39,6 +67,9 @@ pub fn Plan.new(site: Snapshot, request: Request) -> Plan {
 
 // Works out what a request would do, for a dry run.
 pub fn foretell(site: Snapshot, request: Request) -> Forecast {
+  claim succeeds == (is_allowed(site, request) and site.next_repair() is none)
+  claim if succeeds and request is :rollback_to(target) { result.afterward.live == target }
+
   // A plain rollback recovers before it's judged, and the others afterward.
   if request is :rollback { require_recovered(site) }
   plan = Plan(site, request)
@@ -93,4 +124,29 @@ fn require_known(site: Snapshot, numbers: [Int]) {
 
 fn list(numbers: [Int]) -> LogLine {
   system.unquoted_line(numbers.sorted().map(number => "{number}").join(", "))
+}
+
+spec fn is_named(site: Snapshot, request: Request, number: Int) -> Bool {
+  match request {
+    :rollback => site.live == number
+    :rollback_to(target) => number != target and (number > target or site.live == number)
+    :reject(numbers) => numbers.has(number)
+  }
+}
+
+spec fn is_allowed(site: Snapshot, request: Request) -> Bool {
+  releases = site.history.releases
+  is_one_left = any release in releases {
+    release.state == :proven
+      and site.on_disk.has(release.number)
+      and not is_named(site, request, release.number)
+  }
+
+  match request {
+    :rollback => site.live is not none and is_one_left
+    :rollback_to(target) => 1 <= target <= releases.size
+      and releases[target - 1].state == :proven
+      and site.on_disk.has(target)
+    :reject(numbers) => is_one_left and every number in numbers { 1 <= number <= releases.size }
+  }
 }
