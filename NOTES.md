@@ -1,10 +1,7 @@
 # Notes
 
 ## Open questions
-- **Should a request that rejects a tried release, which isn't live, run `checks_after`?** `recover`
-  would run them in the live release, in case the application was restarted on the tried one. But
-  the rejections come first, and then nothing is left to recover, so no check runs. If the link had
-  been moved back without a restart, the application has to be restarted by hand.
+None.
 
 ## Rules that must always hold
 1. Once there is a `current` link, it names one complete release, whenever the command is killed.
@@ -14,7 +11,7 @@
 4. After a kill, the next run finishes the trial or goes back. It never goes back twice for one
    request.
 5. Pruning never removes the live release, its rollback target, a release that they link to, or
-   anything that's reached through a shared path.
+   anything that's reached through a shared path, even if it has expired.
 6. Two runs never change a site at the same time.
 7. Connecting a path on the way back never removes or overwrites a file, and changes nothing outside
    that release.
@@ -26,6 +23,9 @@
 11. A dry run changes nothing, and says exactly what the real request would do.
 12. A `rollback --to` or a `reject` that's refused changes nothing. One that isn't leaves a proven
     release with a folder.
+13. Without `max_age_days`, a release's age makes no difference to pruning.
+14. A proven release that hasn't expired, and that `keep` would leave, is never pruned.
+15. Expiry never changes a release's state or its reason.
 
 ## Other rules
 - A first release that fails after the flip stays live, and the command says so and exits with 3.
@@ -33,6 +33,9 @@
   move from 5 to 3, the next rollback or failed deploy goes to 5.
 - A release whose folder has gone isn't live, even if the link names it. So `rollback --to` only
   rejects it if it's newer.
+- A `reject` or a `rollback --to` that rejects a tried release, which isn't live, goes back as
+  `recover` would have: to the live release if that's still proven, or else to the newest proven
+  one. `checks_after` run there once. If it's killed after its save, the next run finishes this.
 - A `reject` that leaves the link on a release that was already rejected says so and exits with 3,
   even if there was nothing to recover. Its dry run exits with 0.
 - A dry run takes the site's lock while it reads, so it counts as a second run.
@@ -76,9 +79,14 @@
 - If `current` names anything but a release in the history, or the history is damaged, every command
   is refused. An existing site that another tool laid out isn't adopted.
 - A folder in `releases/` that the history doesn't have is never replaced or pruned.
-- A release is *in use* if it's live, the rollback target, or one of the newest `keep` proven ones.
-  Pruning follows the links in those. It doesn't look for more in folders outside the releases, or
-  in the rest of a release that's only kept for another's sake.
+- A release is *in use* if it's live, the rollback target, or an unexpired one among the newest
+  `keep` proven ones. Pruning follows the links in those, and keeps what they lead to, expired or
+  not. It doesn't look for more in folders outside the releases, or in the rest of a release that's
+  only kept for another's sake.
+- Pruning reads the clock once, as it starts. A release's age includes the fraction of a second that
+  `status` leaves out of its time.
+- Until it's pruned, an expired release that's proven counts toward `keep`, and the site can go back
+  to it.
 - Nothing is pruned while a folder can't be read that `shared/` leads to, or that's in a release in
   use. A deploy then warns, and still exits with 0. A link that's made or moved during a prune may
   be missed.
