@@ -55,9 +55,11 @@ flip site status
 ### Backing out several releases
 `rollback --to` and `reject` are judged on the site as it's found, and a refusal changes nothing.
 Otherwise all of the rejections are saved at once, before any recovery. If the live release is among
-them, the site goes back with one flip, to the newest proven release that's left. If not, the link
-stays and no check runs, except as recovery requires. Both say if no rollback target is left, and
-neither prunes. After a kill, just repeat the command.
+them, the site goes back with one flip, to the newest proven release that's left. If a tried release
+is among them, the application may be running it even though it isn't live. So the site goes back as
+`recover` would have, staying on the live release if that's proven, and `checks_after` run once.
+Otherwise the link stays and no check runs, except as recovery requires. Both say if no rollback
+target is left, and neither prunes. After a kill, just repeat the command.
 
 These two, and a plain `rollback`, take:
 

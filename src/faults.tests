@@ -109,6 +109,21 @@ test "whatever fails in rejecting releases that aren't live, the link stays" {
   with_releases(4, () => check_request("reject 2 3", "4", ["2 bug", "3 bug"]))
 }
 
+test "whatever fails in rejecting a tried release that isn't live, the live one is checked" {
+  set_time_limit(120s)
+  with_releases(1, () => {
+    _ = start_until_check("smoke", "site deploy build")
+    kill()
+    make_link("releases/1", "site/current")
+    count = checks_run().size
+    first = simulate(() => run_command("site reject 2"))
+    expect run_command("site recover").exit_code == 0
+    expect checks_run()[count..].has("smoke 1")
+      or (first.exit_code == 3 and first.stderr.contains("`smoke` couldn't be run"))
+    expect live_version() == "1" and states() == [:proven, :rejected]
+  })
+}
+
 test "whatever fails in connecting on the way back, the link lasts or a run has named the path" {
   with_site(() => {
     expect deploy("one") == 0 and deploy("two") == 0

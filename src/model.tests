@@ -11,7 +11,7 @@ with scenarios
 
 const keep = 2
 
-type Fate = passes | fails_before | fails_after | killed_before | killed_after
+type Fate = passes | fails_before | fails_after | killed_before | killed_at_flip | killed_after
 type Early = Int where 1 <= it <= 3  // With so few, steps often name the same release.
 
 type Named = Int where 1 <= it <= 5
@@ -31,7 +31,7 @@ type Step =
 
 type Steps = List<Step> where it.size <= 16
 
-type Unfinished = nothing | checks_before | trial | going_back
+type Unfinished = nothing | checks_before | flip | trial | going_back
 
 data Model {
   states: List<State> = [],
@@ -46,12 +46,21 @@ fn Model.proven(self) -> List<Int> { @folders.filter(number => @states[number - 
 fn Model.target(self) -> Int? { @proven().filter(number => @live != number).max() }
 
 fn Model.is_going_back(self) -> Bool {
-  @unfinished == :going_back or (@live is none and @target() is not none)
+  @unfinished == :going_back
+    or (@unfinished == :flip and not @proven().is_empty())
+    or (@live is none and @target() is not none)
 }
 
 fn Model.set_latest(edit self, state: State) { @states[@states.size - 1] = state }
 
+fn Model.go_back(edit self) {
+  if @unfinished is :checks_before | :flip { @set_latest(:rejected) }
+  if not @proven().any(number => @live == number) { @live = @proven().max() else @live }
+  @unfinished = :going_back
+}
+
 fn Model.recover(edit self) {
+  if @unfinished == :flip { @go_back() }
   if @unfinished == :checks_before { @set_latest(:rejected) }
   if @unfinished == :trial { @set_latest(:proven) }
   if @live is none { @live = @target() }
@@ -89,6 +98,11 @@ fn Model.deploy(edit self, fate: Fate) -> Int? {
       @unfinished = :checks_before
       none
     }
+    :killed_at_flip => {
+      @set_latest(:tried)
+      @unfinished = :flip
+      none
+    }
     :killed_after => {
       @set_latest(:tried)
       @live = number
@@ -105,7 +119,7 @@ fn Model.roll_back(edit self) -> Int {
     return 0
   }
 
-  if @unfinished == :checks_before { @recover() }
+  if @unfinished is :checks_before | :flip { @recover() }
   (some(live), some(target)) = (@live, @target()) else return 2
   @states[live - 1] = :rejected
   @live = target
@@ -137,13 +151,10 @@ fn Model.judge(self, request: Request) -> (Text, List<Int>?) {
 
 // Rejects the releases, and leaves the rest of the request to `recover`.
 fn Model.reject(edit self, numbers: [Int]) {
+  may_be_running = numbers.any(number => @live == number or @states[number - 1] == :tried)
   for number in numbers { @states[number - 1] = :rejected }
   if @unfinished != :going_back and numbers.has(@states.size) { @unfinished = :nothing }
-  if @live is some(live) and numbers.has(live) {
-    if @unfinished == :checks_before { @set_latest(:rejected) }
-    @live = @proven().max()
-    @unfinished = :going_back
-  }
+  if may_be_running { @go_back() }
 }
 
 fn or_none(number: Int?) -> Text {
@@ -208,7 +219,18 @@ fn deploy_both(edit model: Model, fate: Fate) {
   // Recovery's checks come first, and pass.
   if model.unfinished == :trial or model.is_going_back() { next_check("smoke", Script {}) }
   check = if fate is :fails_before | :killed_before { "unit" } else { "smoke" }
-  exit_code = model.deploy(fate) else return kill_during(check, "site deploy build")
+  exit_code = model.deploy(fate) else {
+    kill_during(check, "site deploy build")
+
+    // No check runs just before the flip, so the run is killed after it, and the flip is undone.
+    if fate == :killed_at_flip {
+      remove_tree("site/current")
+      if model.live is some(live) { make_link("releases/{live}", "site/current") }
+    }
+
+    return
+  }
+
   if fate != :passes { fail_next(check) }
   expect run_command("site deploy build").exit_code == exit_code
 }

@@ -9,7 +9,7 @@ pub type Request = rollback | rollback_to(Int) | reject(Set<Int>)
 
 pub data Plan {
   rejections: List<Number>,  // The request's releases that aren't rejected yet, newest first.
-  goes_back: Bool,           // Whether the live release is among the request's.
+  goes_back: Bool,           // Whether the application may be running one of the request's.
 }
 
 pub data Forecast { rejections: List<Number>, afterward: Snapshot }
@@ -19,7 +19,7 @@ pub fn Plan.new(site: Snapshot, request: Request) -> Plan {
   claim succeeds == is_allowed(site, request)
 
   // It rejects exactly what the request names, and goes back only if that includes the live
-  // release.
+  // release or a tried one.
   claim if succeeds {
     every release in site.history.releases {
       result.rejections.has(release.number)
@@ -32,7 +32,11 @@ pub fn Plan.new(site: Snapshot, request: Request) -> Plan {
   }
 
   claim if succeeds {
-    result.goes_back == (site.live is some(live) and is_named(site, request, live))
+    result.goes_back
+      == ((site.live is some(live) and is_named(site, request, live))
+        or any release in site.history.releases {
+          release.state == :tried and is_named(site, request, release.number)
+        })
   }
 
   // Whatever is asked, the team still has a release to run.
@@ -57,11 +61,16 @@ pub fn Plan.new(site: Snapshot, request: Request) -> Plan {
     fail error.other("rejecting {list(usable)} would leave no proven release with a folder")
   }
 
+  // A tried release's checks may have restarted the application on it, wherever the link is now.
+  covers_tried = site.history.releases.any(
+    release => release.state == :tried and request.covers(site, release.number)
+  )
+
   Plan {
     rejections: newest_first.filter(
       number => request.covers(site, number) and site.history.state_of(number) != :rejected
     ),
-    goes_back: site.live is some(live) and request.covers(site, live),
+    goes_back: covers_tried or (site.live is some(live) and request.covers(site, live)),
   }
 }
 

@@ -122,11 +122,60 @@ test "going back also ends a killed deploy that isn't live, with no second flip"
   })
 }
 
-test "rejecting a killed deploy that isn't live leaves nothing to recover" {
+test "rejecting a deploy that was killed before it was tried leaves nothing to recover" {
   with_releases(2, () => {
-    kill_during(each("unit", "smoke"), "deploy build")
-    make_link("releases/2", "site/current")
+    kill_during("unit", "deploy build")
     expect run("reject 3") == (0, "") and rejections() == ["3 rejected by hand"]
+  })
+}
+
+// Releases 1 and 2 are proven and 3 is tried, but the link is back on 2.
+fn with_abandoned_trial(scene: fn()) {
+  with_releases(2, () => {
+    kill_during("smoke", "deploy build")
+    make_link("releases/2", "site/current")
+    scene()
+  })
+}
+
+test "rejecting a tried release that isn't live checks the live one, and exits as recover does" {
+  (command, reason) = each(
+    ("recover", "its deploy was interrupted"),
+    ("reject 3", "rejected by hand"),
+    ("rollback --to 2", "rolled back"),
+  )
+  with_abandoned_trial(() => {
+    remove_tree("site/releases/2/public")
+    exit_code = each(0, 3)
+    if exit_code == 3 { fail_next("smoke") }
+    expect run(command) == (exit_code, "smoke 2") and run(command) == (0, "")
+    expect live_version() == "2" and rejections() == ["3 {reason}"]
+    expect read_through("site/current/public/uploads/cat.png") == "cat"
+  })
+}
+
+test "rejecting a tried release goes back once, if the live one is named too or has gone" {
+  with_abandoned_trial(() => {
+    if each(false, true) { remove_tree("site/current") }
+    expect run(each("reject 2 3", "rollback --to 1")) == (0, "smoke 1") and live_version() == "1"
+  })
+}
+
+test "rejecting a tried release takes the link off a rejected one, as recover does" {
+  with_releases(2, () => {
+    expect run("rollback").0 == 0
+    kill_during("smoke", "deploy build")
+    make_link("releases/2", "site/current")
+    expect run(each("recover", "reject 3")) == (0, "smoke 1") and live_version() == "1"
+  })
+}
+
+test "the next run finishes a killed request that rejected a tried release" {
+  with_abandoned_trial(() => {
+    command = each("reject 3", "rollback --to 2")
+    kill_during("smoke", command)
+    expect run(each(command, "recover", "rollback", "prune")) == (0, "smoke 2")
+    expect live_version() == "2" and states() == [:proven, :proven, :rejected]
   })
 }
 
