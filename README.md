@@ -35,7 +35,7 @@ flip site status
 | `rollback --to N` | Rejects every release newer than N, and the live one unless that's N. It's refused unless N is proven and has a folder. |
 | `reject N...` | Rejects these releases, live or not. It's refused if one isn't in the history, or if no proven release with a folder would be left. |
 | `recover` | After a kill, finishes the trial or goes back. `deploy`, `rollback`, `reject` and `prune` recover by themselves. |
-| `prune` | Removes old releases. It keeps the live one, its rollback target, the newest `keep` proven ones, and any that a link in those or in `shared/` leads into or through. It also keeps the latest one, and any that has files of its own at a shared path. |
+| `prune` | Removes old releases. It keeps the live one, its rollback target, the newest `keep` proven ones, and any that a link in those or in `shared/` leads into or through. It also keeps the latest one, and any that has files of its own at a shared path. `max_age_days` overrides `keep`, and being the latest. |
 | `status` | Shows the live release, its rollback target and the history. It changes nothing. |
 
 | Setting | Default | Meaning |
@@ -44,6 +44,7 @@ flip site status
 | `checks_before`, `checks_after` | none | Lines for `/bin/sh`. They run in order in the release's folder, with `FLIP_SITE` (an absolute path) and `FLIP_RELEASE` (its number) set. `checks_after` run after every flip, even one that goes back, so a restart belongs there. They have to be safe to repeat. |
 | `check_timeout_seconds` | no limit | A check that takes longer is killed with all that it started, and has failed. |
 | `keep` | 5 | How many proven releases pruning leaves. |
+| `max_age_days` | no limit | A whole number of 1 or more. Pruning removes releases that are older than this, as [Expiry](#expiry) describes. |
 
 | Exit code | Meaning |
 |-|-|
@@ -75,6 +76,20 @@ reject: 4
 live: 3
 rollback target: 1
 ```
+
+### Expiry
+A release has *expired* once more than `max_age_days` days, of 24 hours each, have passed since it
+was prepared. That's the time that `status` shows, whatever the dates of its files. A release with a
+time in the future hasn't expired.
+
+`prune` and a successful deploy remove expired releases, even those that `keep` would leave and a
+rejected one that's the latest, and say "pruned release 3, which had expired". Being young doesn't
+save a release from `keep`. However old they are, pruning keeps the live release, its rollback
+target, and any release that has files of its own at a shared path. It also keeps what's linked to
+from those two, from `shared/` or from an unexpired release that `keep` leaves.
+
+Expiry isn't a rejection. The release keeps its state and its reason, and `status` marks it as
+removed once it has been pruned.
 
 ### Shared paths
 A shared path is *connected* if it leads to the same existing file or folder as its name in

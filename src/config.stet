@@ -17,6 +17,7 @@ pub data Config {
   checks_after: List<Check> = [],
   check_timeout_seconds: Positive? = none,
   keep: Positive = 5,  // How many proven releases pruning leaves.
+  max_age_days: Positive? = none,
 } where not has_overlap(shared), "one shared path can't repeat another, or be inside it"
 
 pub Config is Json
@@ -53,6 +54,12 @@ test "shared paths don't overlap" {
 }
 
 test "a misspelled setting is refused" { expect parse(`{"share": []}`) fails json.Error { .. } }
+
+test "the age limit is a whole number of 1 or more" {
+  expect parse("\{}").max_age_days is none and parse(`{"max_age_days": 1}`).max_age_days == 1
+  value = each("0", "-1", "1.5", `"7"`, "true")
+  expect parse("\{\"max_age_days\": {value}}") fails json.Error { .. }
+}
 
 test "a blank check is refused" {
   expect parse(`{"checks_after": [" "]}`) fails json.Error { .. }

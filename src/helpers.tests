@@ -129,8 +129,9 @@ pub fn make_folder(path: Str) {
   main_host().run_function(() => io.make_folders(system.any_path(path)))
 }
 
-pub fn set_keep(count: Int) {
-  write_file("site/flip.json", config.replace("\{", "\{\"keep\": {count},"))
+pub fn set_keep(count: Int, max_age_days: Int? = none) {
+  age = max_age_days.map(days => "\"max_age_days\": {days},") else ""
+  write_file("site/flip.json", config.replace("\{", "\{\"keep\": {count},{age}"))
 }
 
 // Describes what the disk itself finds at a path and a few levels below it, through any links.

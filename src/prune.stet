@@ -4,16 +4,21 @@ import ./history { Number }
 import ./output { say }
 import ./reach { Reach }
 import ./site { Site }
+import ./snapshot { Retention }
 
 pub fn prune(site: Site) {
+  config = site.config
+  retention = Retention { keep: config.keep, max_age_days: config.max_age_days, now: Clock.now() }
   snapshot = site.snapshot()
-  surplus = snapshot.surplus(site.config.keep)
+  surplus = snapshot.surplus(retention)
   var stuck_count = 0
   if not surplus.is_empty() {
-    reach = site.find_reach(snapshot.in_use(site.config.keep))
+    reach = site.find_reach(snapshot.in_use(retention))
+
+    // The lowest numbers go first, so removing one never changes how `keep` counts for the rest.
     for number in surplus {
       // One that can't be removed mustn't make all the later ones pile up.
-      prune_release(site, reach, number) catch e {
+      prune_release(site, retention, reach, number) catch e {
         say("can't prune release {number}: {e}")
         stuck_count += 1
       }
@@ -24,7 +29,7 @@ pub fn prune(site: Site) {
   if stuck_count > 0 { fail error.other("some releases couldn't be pruned") }
 }
 
-fn prune_release(site: Site, reach: Reach, number: Number) {
+fn prune_release(site: Site, retention: Retention, reach: Reach, number: Number) {
   if site.is_reached(reach, number) {
     return say("keeping release {number}, since a shared path or a release in use reaches it")
   }
@@ -34,7 +39,12 @@ fn prune_release(site: Site, reach: Reach, number: Number) {
   }
 
   // The search may have been slow, and a person can move the link without the lock.
-  if not site.snapshot().is_surplus(number, site.config.keep) { return }
+  snapshot = site.snapshot()
+  if not snapshot.is_surplus(number, retention) { return }
   site.discard(number)
-  say("pruned release {number}")
+  if retention.has_expired(snapshot.history.releases[number - 1]) {
+    say("pruned release {number}, which had expired")
+  } else {
+    say("pruned release {number}")
+  }
 }

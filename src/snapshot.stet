@@ -1,5 +1,5 @@
 // The history beside what's really on the disk, and the decisions that follow from the two.
-import ./history { History, Number }
+import ./history { History, Number, Release }
 
 pub data Snapshot {
   history: History,
@@ -43,29 +43,38 @@ pub fn Snapshot.way_back(self) -> Number? {
   if @live is some(live) and @history.state_of(live) == :proven { live } else { @rollback_target() }
 }
 
-// Whether the history has no more use for this release's folder. The latest release is kept even if
-// it was rejected, so that the team can see what went wrong.
-pub fn Snapshot.is_surplus(self, number: Number, keep: Int) -> Bool {
+// What one round of pruning goes by.
+pub data Retention { keep: Int, max_age_days: Int?, now: Moment }
+
+pub fn Retention.has_expired(self, release: Release) -> Bool {
+  @max_age_days is some(days) and @now - release.prepared_at > days * 24h
+}
+
+// Whether the history has no more use for this release's folder. Until it expires, the latest
+// release is kept even if it was rejected, so that the team can see what went wrong.
+pub fn Snapshot.is_surplus(self, number: Number, retention: Retention) -> Bool {
   claim if result { @live != number and @rollback_target() != number }
 
   if not @on_disk.has(number) or @live == number or @rollback_target() == number { return false }
-  match @history.state_of(number) {
-    some(:proven) => @newer_proven_count(number) >= keep
-    some(:rejected) => number < @history.releases.size
-    some(:prepared | :tried) | none => false
+  release = @history.releases.get(number - 1) else return false
+  match release.state {
+    :proven => retention.has_expired(release) or @newer_proven_count(number) >= retention.keep
+    :rejected => retention.has_expired(release) or number < @history.releases.size
+    :prepared | :tried => false
   }
 }
 
-pub fn Snapshot.surplus(self, keep: Int) -> List<Number> {
-  @history.releases.map(release => release.number).filter(number => @is_surplus(number, keep))
+pub fn Snapshot.surplus(self, retention: Retention) -> List<Number> {
+  @history.releases.map(release => release.number).filter(number => @is_surplus(number, retention))
 }
 
 // The live release, and those that are kept for a rollback.
-pub fn Snapshot.in_use(self, keep: Int) -> List<Number> {
+pub fn Snapshot.in_use(self, retention: Retention) -> List<Number> {
   @history.releases
     .map(release => release.number)
     .filter(
-      number => @live == number or (@can_roll_back_to(number) and not @is_surplus(number, keep))
+      number => @live == number
+        or (@can_roll_back_to(number) and not @is_surplus(number, retention))
     )
 }
 

@@ -51,12 +51,28 @@ test "a link that was moved by hand is left alone" {
   expect site_with([:proven, :proven, :rejected], each(1, 3)).next_repair() is none
 }
 
+fn keeping(keep: Int) -> Retention {
+  Retention { keep, max_age_days: none, now: Moment.epoch() + 10_000 * 24h }
+}
+
 test "only proven releases count toward those that are kept" {
   site = site_with([:proven, :proven, :rejected, :proven, :proven, :rejected, :rejected], 5)
-  expect site.surplus(3) == [1, 3, 6]
-  expect site.surplus(1) == [1, 2, 3, 6]
+  expect site.surplus(keeping(3)) == [1, 3, 6]
+  expect site.surplus(keeping(1)) == [1, 2, 3, 6]
 }
 
 test "a live release is kept even if it's old or rejected" {
-  expect site_with([:proven, :rejected, :proven, :proven], 2).surplus(1) == [1, 3]
+  expect site_with([:proven, :rejected, :proven, :proven], 2).surplus(keeping(1)) == [1, 3]
+}
+
+test "a release expires only once more than its days have passed" {
+  site = site_with([:proven, :proven, :proven, :tried, :prepared, :rejected], 3)
+  age = each(-1000h, 0s, 48h, 48h + 1us, 1000h)
+  surplus = site.surplus(Retention { keep: 5, max_age_days: 2, now: Moment.epoch() + age })
+  if age > 48h { expect surplus == [1, 6] } else { expect surplus.is_empty() }
+}
+
+test "a huge age limit expires nothing" {
+  retention = Retention { ..keeping(5), max_age_days: each(106_751_992, 1 << 51, Int.max_value()) }
+  expect site_with([:proven, :proven, :proven], 3).surplus(retention).is_empty()
 }
