@@ -2,7 +2,9 @@
 import exec { Script }
 import io
 import sim
-import server/scenarios { check_concurrent, kill, main_host, power_loss, run_command }
+import server/scenarios {
+  check_concurrent, day, kill, main_host, move_clock, power_loss, run_command,
+}
 import ./helpers {
   build, checks_run, remove_tree, deploy, live_version, make_folder, make_link, set_keep, names_in,
   read_through, rejections, states, version_in, start_until_check, with_releases, with_site,
@@ -184,6 +186,18 @@ test "whatever fails in pruning, every release is whole or gone" {
     expect run_command("site prune").exit_code == 0
     expect names_in("site/releases") == ["2", "4", "5"]
       and names_in("site/.flip") == ["history.json"]
+  })
+}
+
+test "whatever fails in pruning an expired release, it stays proven, and a young one is kept" {
+  set_time_limit(120s)
+  with_releases(1, () => {
+    move_clock(31 * day)
+    for number in 2..=4 { expect deploy("{number}") == 0 }
+    set_keep(5, max_age_days: 30)
+    _ = run_with_faults("site prune")
+    expect run_command("site prune").exit_code == 0 and names_in("site/releases") == ["2", "3", "4"]
+    expect states() == [:proven, :proven, :proven, :proven]
   })
 }
 

@@ -1,6 +1,6 @@
 // Runs generated commands, kills and hand edits on both a site and a plain model of its rules.
 import exec { Script }
-import server/scenarios { kill, run_command }
+import server/scenarios { day, kill, move_clock, run_command }
 import ./helpers {
   build, checks_run, fail_next, live_version, make_link, names_in, next_check, remove_tree,
   set_keep, start_until_check, states, with_site,
@@ -9,7 +9,11 @@ import ./history { State }
 
 with scenarios
 
-const keep = 2
+// The clock only jumps by an even number of days, so the seconds that commands take never matter.
+const max_age_days = 3
+
+type Jump = Int where -2 <= it <= 4
+type Keep = Int where 2 <= it <= 4
 
 type Fate = passes | fails_before | fails_after | killed_before | killed_at_flip | killed_after
 type Early = Int where 1 <= it <= 3  // With so few, steps often name the same release.
@@ -28,13 +32,19 @@ type Step =
   | move_link(Early)
   | lose_link
   | share(Early)
+  | move_clock(Jump)
 
 type Steps = List<Step> where it.size <= 16
+type TimedSteps = List<(Step, Jump)> where it.size <= 8
 
 type Unfinished = nothing | checks_before | flip | trial | going_back
 
 data Model {
+  keep: Keep,
+  has_age_limit: Bool,
+  today: Int = 0,
   states: List<State> = [],
+  days_prepared: List<Int> = [],
   folders: List<Int> = [],
   live: Int? = none,
   shared: Int? = none,  // The release that a shared path reaches.
@@ -67,8 +77,14 @@ fn Model.recover(edit self) {
   @unfinished = :nothing
 }
 
+fn Model.has_expired(self, number: Int) -> Bool {
+  @has_age_limit and @today - @days_prepared[number - 1] > max_age_days
+}
+
 fn Model.prune(edit self) {
-  kept = @proven().last_items(keep) + [@live, @target(), @shared, @states.size].filter_map(it => it)
+  recent = @proven().last_items(@keep) + @folders.filter(number => number == @states.size)
+  needed = [@live, @target(), @shared].filter_map(it => it)
+  kept = needed + recent.filter(number => not @has_expired(number))
   @folders.retain(number => kept.has(number))
 }
 
@@ -76,6 +92,7 @@ fn Model.prune(edit self) {
 fn Model.deploy(edit self, fate: Fate) -> Int? {
   @recover()
   @states.push(:prepared)
+  @days_prepared.push(@today)
   number = @states.size
   @folders.push(number)
   match fate {
@@ -268,15 +285,18 @@ fn take_step(edit model: Model, step: Step) {
       make_link("../releases/{number}/app", "site/shared/old")
       model.shared = number
     }
+    :move_clock(jump) => {
+      move_clock(2 * jump * day)
+      model.today += 2 * jump
+    }
   }
 }
 
-test "a site agrees with a plain model" (steps: Steps) {
-  set_time_limit(120s)
+fn check_steps(steps: [Step], keep: Keep = 2, has_age_limit: Bool = false) {
   with_site(() => {
-    set_keep(keep)
+    set_keep(keep, if has_age_limit { max_age_days } else { none })
     expect run_command("site recover").exit_code == 0
-    var model = Model {}
+    var model = Model { keep, has_age_limit }
     for step in steps {
       take_step(edit model, step)
       expect states() == model.states
@@ -285,4 +305,27 @@ test "a site agrees with a plain model" (steps: Steps) {
       if model.live is some(number) { expect live_version() == "{number}" }
     }
   })
+}
+
+test "a site agrees with a plain model" (steps: Steps) {
+  set_time_limit(120s)
+  check_steps(steps)
+}
+
+// Few series would have enough releases, or enough time between them, if that were left to chance.
+test "a site agrees with a plain model as its releases age" (timed: TimedSteps, keep: Keep) {
+  set_time_limit(120s)
+  var steps: List<Step> = [:deploy_two, :deploy_two]
+  for (step, jump) in timed { steps += [step, :move_clock(jump)] }
+  check_steps(steps + [:prune], keep, has_age_limit: each(true, false))
+}
+
+test "a site agrees with a plain model after a kill at the flip" (live: Early, request: Request) {
+  set_time_limit(120s)
+  check_steps([
+    :deploy_two,
+    :move_link(live),
+    :deploy(:killed_at_flip),
+    :request(request, is_killed: each(false, true)),
+  ])
 }
