@@ -1,6 +1,6 @@
 #!/bin/sh
 # Deploys and prunes a build of 20,000 files and 100 MB, on a site with 50,000 uploads and a history
-# of 10,000 releases. Then it backs out all but one of those.
+# of 10,000 releases. Then it backs out all but one of those, and prunes 100 that have expired.
 set -eu
 
 mkdir -p build site/.flip site/shared/uploads
@@ -34,3 +34,12 @@ mkdir site/releases/1
 "$PROGRAM" site rollback --to 1 2> log
 [ "$(grep -c 'rolled back' log)" = 5001 ]
 [ "$(readlink site/current)" = releases/1 ]
+
+rm -r site/current site/releases/*
+echo '{"shared": ["uploads"], "keep": 10000, "max_age_days": 1}' > site/flip.json
+echo "{\"releases\": [$(seq 10000 | sed "s/.*/$entry/; s/2027-/2012-/" | paste -sd,)]}" \
+  > site/.flip/history.json
+(cd site/releases && seq 9899 10000 | xargs mkdir)
+"$PROGRAM" site prune 2> log
+[ "$(grep -c expired log)" = 100 ]
+[ "$(ls site/releases | sort -n | xargs)" = '9999 10000' ]

@@ -1,6 +1,6 @@
 #!/bin/sh
-# Checks the exit code and the output when real checks cut a shared path or fail a first release, and
-# when several releases are backed out.
+# Checks the exit code and the output when real checks cut a shared path or fail a first release,
+# when several releases are backed out, and when releases expire.
 set -eu
 
 new_site() {
@@ -64,3 +64,55 @@ expect 'rollback --to 3' 0 'restart 3,' 'rolled back'
 expect 'rollback --to 3' 0 '' ''
 expect 'reject 3 1' 2 '' proven
 expect 'reject 3 3' 0 'restart 1,' target
+
+# Takes each release's state and day, as in proven:2012-03-01, and gives it a folder.
+write_history() {
+  number=0 entries=
+  for release; do
+    number=$((number + 1))
+    mkdir -p site/.flip "site/releases/$number"
+    echo "$number" > "site/releases/$number/index.html"
+    entries="$entries{\"number\": $number, \"state\": \"${release%:*}\", \"source\": \"/build\",
+      \"prepared_at\": \"${release#*:}T09:00:00.000000Z\"},"
+  done
+  echo "{\"releases\": [${entries%,}], \"is_going_back\": false}" > site/.flip/history.json
+}
+
+# These follow the clock, so that the cases themselves don't expire.
+recent=$(($(date +%Y) - 1)) future=$(($(date +%Y) + 72))
+
+new_site
+echo '{"checks_after": ["echo restart $FLIP_RELEASE"], "max_age_days": 3650}' > site/flip.json
+write_history proven:2012-03-01 proven:2013-03-01 \
+  proven:$recent-10-01 proven:$recent-11-01 proven:$recent-12-01
+expect prune 0 'restart 5,' expired
+expect status 0 "live: 5,rollback target: 4,,\
+5  proven    $recent-12-01T09:00:00Z  /build,\
+4  proven    $recent-11-01T09:00:00Z  /build,\
+3  proven    $recent-10-01T09:00:00Z  /build,\
+2  proven    2013-03-01T09:00:00Z  /build  [removed],\
+1  proven    2012-03-01T09:00:00Z  /build  [removed]," ''
+
+new_site
+echo '{"checks_after": ["echo restart $FLIP_RELEASE"], "max_age_days": 3650}' > site/flip.json
+write_history proven:2012-03-01 proven:$recent-11-01 proven:$recent-12-01
+expect 'deploy build' 0 'restart 3,restart 4,' expired
+expect 'rollback --to 1' 2 '' folder
+
+new_site
+echo '{"max_age_days": 0}' > site/flip.json
+expect prune 2 '' max_age_days
+
+new_site
+echo '{"checks_after": ["echo restart $FLIP_RELEASE"], "keep": 3,
+  "max_age_days": 1}' > site/flip.json
+four="proven:$future-01-01 proven:$future-02-01 proven:$future-03-01 proven:$future-04-01"
+write_history $four
+expect prune 0 'restart 4,' 'pruned release 1'
+expect status 0 "live: 4,rollback target: 3,,\
+4  proven    $future-04-01T09:00:00Z  /build,\
+3  proven    $future-03-01T09:00:00Z  /build,\
+2  proven    $future-02-01T09:00:00Z  /build,\
+1  proven    $future-01-01T09:00:00Z  /build  [removed]," ''
+write_history $four tried:$future-05-01
+expect 'reject 5' 0 'restart 4,' hand
