@@ -128,11 +128,12 @@ Proved, for any history and any results from the disk and the checks:
 | Passing while live | `checks_after` start only once the link was flipped to their release, or was read and named it. A release is proven only if the link was read again after them, and still named it. | The link isn't watched in between. |
 | Shared paths | A release is marked tried, or proven, only if each shared path was found connected after that step's checks. The site doesn't go back to a release without first trying to connect it, and that can only make folders and links, and remove an empty folder. | Telling whether a path is connected, that connecting works and stays inside the release, and reporting what's left are only tested. |
 | Rollback | The target is the newest release that's proven, on the disk and not live. Apart from releases that it found undecided, a plain `rollback` only rejects the live one, and only if there's a target and the history didn't already say that the site was going back. | That a rollback is carried out is only tested. |
-| `rollback --to` and `reject` | Their releases are accepted exactly when the table of commands says so, and nothing is changed before then. The releases to reject are exactly those asked for that aren't rejected yet, which leaves a proven one with a folder. The first save has them all, and comes before any flip or check. Nothing else is rejected unless it was found undecided. If the live release is among them, there's at most one flip and one round of checks. Neither prunes. | That a flip is made, that later steps read back what was saved, which reason is saved, and where a repeated request ends are only tested. |
+| `rollback --to` and `reject` | Their releases are accepted exactly when the table of commands says so, and nothing is changed before then. The releases to reject are exactly those asked for that aren't rejected yet, which leaves a proven one with a folder. The first save has them all, and comes before any flip or check. Nothing else is rejected unless it was found undecided. If the live release or a tried one is among them, that save also says that the site is going back, and there's at most one flip and one round of checks. Neither prunes. | That a flip is made, that later steps read back what was saved, which reason is saved, and where a repeated request ends are only tested. |
 | A dry run | It changes no file of the site. Its releases are accepted exactly when the real request's would be and no recovery is needed. For `--to N`, it works out that N would be live. | That what it prints matches the real request, and that it runs no check, are only tested. |
 | The history | No change to it forgets a release, skips its trial or undoes a rejection, and a verdict changes only its own release. A file that can't be read isn't taken for an empty history. | Turning it into JSON and back is only tested. |
 | Recovery | The trial, or the going back, is saved before the link moves, unless a failed trial's rejection can't be saved. Going back isn't marked finished until the checks have run after its flip. Recovery sees work to do whenever a release is undecided, going back is unfinished, or the link is missing and could be restored. It only succeeds when it sees none, and nothing is copied or pruned before then. It only rejects a release that it found undecided. `recover`, `prune`, `reject` and `rollback --to` don't count as done if their last reading of the site shows a rejected release live. | That each repair does its job, so that recovery ends, is only tested. |
-| Pruning | It never discards the live release or its rollback target, as read after the search for links, or a release that the search for links, or for files at its shared paths, reported. Discarding a release moves no other folder. Emptying the trash removes only `.flip/incoming`, `.flip/trash` and `.flip/trash-N`, where N is a number. | Those searches, and which of the other releases go, are only tested. |
+| Pruning | It never discards the live release or its rollback target, as read after the search for links, or a release that the search for links, or for files at its shared paths, reported. Discarding a release moves no other folder. Emptying the trash removes only `.flip/incoming`, `.flip/trash` and `.flip/trash-N`, where N is a number. | Those searches, and that the other old releases do go, are only tested. |
+| `keep` and expiry | Pruning only discards a proven release that has at least `keep` newer proven ones on the disk, a rejected one that isn't the latest, or one that the clock showed to be more than `max_age_days` old. Nothing expires without that setting, or with a time in the future. Any expired release with a folder counts as one to prune, unless it's live, the rollback target or undecided. Pruning changes files only by discarding releases and emptying the trash, so it never saves the history. | That an expired release is then removed, the word "expired", and which commands prune are only tested. |
 | Two runs | A run gets an exclusive lock before it changes the site, and takes it only once. | That the lock is held to the end, and keeps others out, is only tested. |
 | The copy | A copied file is never given a set-id or sticky bit. | Its contents, its other permissions, folders, links and noticing a file that changes are only tested. |
 
@@ -143,7 +144,8 @@ The tests:
 - Deploy, rollback, reject, recovery and pruning run on a simulated disk, with a kill, a power cut
   or a disk error at each file operation, and two commands run at once. The site is also replaced by
   another at each file operation of a deploy, a plain rollback and a prune.
-- Generated series of commands, dry runs, kills and hand edits are compared with a plain model.
+- Generated series of commands, dry runs, kills, hand edits and jumps of the clock are compared with
+  a plain model.
 - On generated links, pruning has to leave `shared/`, `current` and the releases that are kept for a
   rollback showing the same files.
 - Whatever may be at a shared path is crossed with each stage of a trial, and each cause of going

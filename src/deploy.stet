@@ -70,6 +70,11 @@ pub fn back_out(site: Site, plan: Plan, reason: Str) -> Outcome {
       or every number in plan.rejections { saved.state_of(number) == :rejected }
   }
 
+  // It also says that the site has to go back, so that the next run does so after a kill.
+  claim before json.encode<History>(saved) {
+    if plan.goes_back { Site.record returned _ or saved.is_going_back }
+  }
+
   claim before Site.flip(_, _) { are_rejections_saved(plan) }
   claim before Site.run_checks(_, _, _) { are_rejections_saved(plan) }
   claim if succeeds { are_rejections_saved(plan) }

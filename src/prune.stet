@@ -4,9 +4,21 @@ import ./history { Number }
 import ./output { say }
 import ./reach { Reach }
 import ./site { Site }
-import ./snapshot { Retention }
+import ./snapshot { Retention, Snapshot, is_older_than }
 
 pub fn prune(site: Site) {
+  // A release that would stay without `max_age_days` only goes if the clock says it has expired.
+  claim before Site.discard(_, number) {
+    last Site.snapshot returned seen
+      and last Clock.now returned now
+      and seen.history.releases.get(number - 1) is some(release)
+      and (is_superseded(seen, release, site.config.keep)
+        or is_older_than(release, site.config.max_age_days, now))
+  }
+
+  // It doesn't write the history, so no release's state or reason changes.
+  claim never uses files except [files.read, Site.discard, Site.empty_trash]
+
   config = site.config
   retention = Retention { keep: config.keep, max_age_days: config.max_age_days, now: Clock.now() }
   snapshot = site.snapshot()
@@ -47,4 +59,16 @@ fn prune_release(site: Site, retention: Retention, reach: Reach, number: Number)
   } else {
     say("pruned release {number}")
   }
+}
+
+spec fn is_superseded(seen: Snapshot, release: history.Release, keep: Int) -> Bool {
+  releases = seen.history.releases
+  newer_proven_count = releases.count(
+    other => other.number > release.number
+      and other.state == :proven
+      and seen.on_disk.has(other.number)
+  )
+
+  (release.state == :proven and newer_proven_count >= keep)
+    or (release.state == :rejected and release.number < releases.size)
 }

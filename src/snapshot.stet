@@ -1,4 +1,5 @@
 // The history beside what's really on the disk, and the decisions that follow from the two.
+import ./config { Positive }
 import ./history { History, Number, Release }
 
 pub data Snapshot {
@@ -44,16 +45,34 @@ pub fn Snapshot.way_back(self) -> Number? {
 }
 
 // What one round of pruning goes by.
-pub data Retention { keep: Int, max_age_days: Int?, now: Moment }
+pub data Retention { keep: Positive, max_age_days: Positive?, now: Moment }
 
 pub fn Retention.has_expired(self, release: Release) -> Bool {
+  claim result == is_older_than(release, @max_age_days, @now)
+
+  // Neither a missing setting nor a clock that was put back can cost the team a release.
+  claim if @max_age_days is none or release.prepared_at >= @now { not result }
+
   @max_age_days is some(days) and @now - release.prepared_at > days * 24h
+}
+
+pub spec fn is_older_than(release: Release, limit: Positive?, now: Moment) -> Bool {
+  limit is some(days) and now.micros() - release.prepared_at.micros() > days * 86_400_000_000
 }
 
 // Whether the history has no more use for this release's folder. Until it expires, the latest
 // release is kept even if it was rejected, so that the team can see what went wrong.
 pub fn Snapshot.is_surplus(self, number: Number, retention: Retention) -> Bool {
   claim if result { @live != number and @rollback_target() != number }
+
+  // Apart from those two, neither `keep` nor being the latest saves an expired release.
+  claim every release in @history.releases {
+    if release.number == number
+        and release.state is :proven | :rejected
+        and is_older_than(release, retention.max_age_days, retention.now) {
+      result == (@on_disk.has(number) and @live != number and @rollback_target() != number)
+    }
+  }
 
   if not @on_disk.has(number) or @live == number or @rollback_target() == number { return false }
   release = @history.releases.get(number - 1) else return false
