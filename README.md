@@ -35,7 +35,7 @@ flip site status
 | `rollback --to N` | Rejects every release newer than N, and the live one unless that's N. It's refused unless N is proven and has a folder. |
 | `reject N...` | Rejects these releases, live or not. It's refused if one isn't in the history, or if no proven release with a folder would be left. |
 | `recover` | After a kill, finishes the trial or goes back. `deploy`, `rollback`, `reject` and `prune` recover by themselves. |
-| `prune` | Removes old releases. It keeps the live one, its rollback target, the newest `keep` proven ones, and any that a link in those or in `shared/` leads into or through. It also keeps the latest one, and any that has files of its own at a shared path. `max_age_days` overrides `keep`, and being the latest. |
+| `prune` | Removes old releases. It keeps the live one, its rollback target, the newest `keep` proven ones, and any that a link in those or in `shared/` leads into or through. It also keeps the latest one, and any that has files of its own at a shared path. Neither `keep` nor being the latest saves a release that has [expired](#expiry). |
 | `status` | Shows the live release, its rollback target and the history. It changes nothing. |
 
 | Setting | Default | Meaning |
