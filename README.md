@@ -119,26 +119,32 @@ rest, and stays for as long as anything that a check left running may print.
 NOTES.md has the finer rules.
 
 ## What's proved, and what's tested
-Proved, for any history and any results from the disk and the checks:
+The proofs hold for any history, and any results from the disk and the checks. They mostly say what
+the command can't do. That it gets its job done is only tested: that a good release goes live, that
+one which fails is rejected, that the site then goes back, and that old or expired releases are
+removed.
 
-| About | What's proved | Where the proof stops |
+Below, an *undecided* release is one that's still prepared or tried, as after a kill.
+
+| About | Proved | Only tested |
 |-|-|-|
-| The link | It's only flipped to a release whose `checks_before` have just passed, to the rollback target, or to the proven release that it already names, by a history that was read after any rejection. The flip first finds that release's folder. A new release is synced after those checks, and before it's marked tried. | That the copy is complete, and that nothing but a flip touches the link, are only tested. |
-| Checks | A release is marked tried, or proven, only when each of its checks for that step has just exited with 0, having been started by `/bin/sh` in that release's folder. A step's checks only count as failed if one of them did. | Their order, their variables and their time limit are only tested. |
-| Passing while live | `checks_after` start only once the link was flipped to their release, or was read and named it. A release is proven only if the link was read again after them, and still named it. | The link isn't watched in between. |
-| Shared paths | A release is marked tried, or proven, only if each shared path was found connected after that step's checks. The site doesn't go back to a release without first trying to connect it, and that can only make folders and links, and remove an empty folder. | Telling whether a path is connected, that connecting works and stays inside the release, and reporting what's left are only tested. |
-| Rollback | The target is the newest release that's proven, on the disk and not live. Apart from releases that it found undecided, a plain `rollback` only rejects the live one, and only if there's a target and the history didn't already say that the site was going back. | That a rollback is carried out is only tested. |
-| `rollback --to` and `reject` | Their releases are accepted exactly when the table of commands says so, and nothing is changed before then. The releases to reject are exactly those asked for that aren't rejected yet, which leaves a proven one with a folder. The first save has them all, and comes before any flip or check. Nothing else is rejected unless it was found undecided. If the live release or a tried one is among them, that save also says that the site is going back, and there's at most one flip and one round of checks. Neither prunes. | That a flip is made, that later steps read back what was saved, which reason is saved, and where a repeated request ends are only tested. |
-| A dry run | It changes no file of the site. Its releases are accepted exactly when the real request's would be and no recovery is needed. For `--to N`, it works out that N would be live. | That what it prints matches the real request, and that it runs no check, are only tested. |
-| The history | No change to it forgets a release, skips its trial or undoes a rejection, and a verdict changes only its own release. A file that can't be read isn't taken for an empty history. | Turning it into JSON and back is only tested. |
-| Recovery | The trial, or the going back, is saved before the link moves, unless a failed trial's rejection can't be saved. Going back isn't marked finished until the checks have run after its flip. Recovery sees work to do whenever a release is undecided, going back is unfinished, or the link is missing and could be restored. It only succeeds when it sees none, and nothing is copied or pruned before then. It only rejects a release that it found undecided. `recover`, `prune`, `reject` and `rollback --to` don't count as done if their last reading of the site shows a rejected release live. | That each repair does its job, so that recovery ends, is only tested. |
-| Pruning | It never discards the live release or its rollback target, as read after the search for links, or a release that the search for links, or for files at its shared paths, reported. Discarding a release moves no other folder. Emptying the trash removes only `.flip/incoming`, `.flip/trash` and `.flip/trash-N`, where N is a number. | Those searches, and that the other old releases do go, are only tested. |
-| `keep` and expiry | Pruning only discards a proven release that has at least `keep` newer proven ones on the disk, a rejected one that isn't the latest, or one that the clock showed to be more than `max_age_days` old. Nothing expires without that setting, or with a time in the future. Any expired release with a folder counts as one to prune, unless it's live, the rollback target or undecided. Pruning changes files only by discarding releases and emptying the trash, so it never saves the history. | That an expired release is then removed, the word "expired", and which commands prune are only tested. |
-| Two runs | A run gets an exclusive lock before it changes the site, and takes it only once. | That the lock is held to the end, and keeps others out, is only tested. |
-| The copy | A copied file is never given a set-id or sticky bit. | Its contents, its other permissions, folders, links and noticing a file that changes are only tested. |
+| The link | It's only flipped to a release whose `checks_before` have just passed, to the rollback target, or to the proven release that it already names. Going back reads the history again after any rejection. A flip first makes sure that the release's folder exists. A new release is synced to the disk after those checks, and before it's marked tried. | That the copy is complete, and that nothing but a flip touches the link. |
+| Checks | A release is marked tried, or proven, only when each of its checks for that step has just exited with 0. Each is run by `/bin/sh` in that release's folder. | Their order, their variables and their time limit. |
+| Passing while live | `checks_after` only start once the link has been flipped to their release, or seen to name it. A release is proven only if the link still names it after them. The link isn't watched in between. | |
+| Shared paths | A release is marked tried, or proven, only if each shared path was found connected after that step's checks. The site doesn't go back to a release without first trying to connect it. That can only make folders and links, and remove an empty folder. | Telling whether a path is connected, that connecting works and stays inside the release, and reporting what's left. |
+| Rollback | The target is the newest release that's proven, on the disk and not live. Apart from undecided releases, a plain `rollback` only rejects the live one. It doesn't do that if there's no target, or if the history says that the site was already going back. | |
+| `rollback --to` and `reject` | The releases that you name are accepted exactly when the table of commands says so, and nothing is changed before then. The first save rejects them all, before any flip or check, and leaves a proven release with a folder. Nothing else is rejected unless it's undecided. If the live release or a tried one is among them, that save also says that the site is going back, and there's at most one flip and one round of checks. Neither prunes. | Which reason is saved, and that repeating the command after a kill finishes it. |
+| A dry run | It changes no file of the site, and it's refused if the site needs recovery. Otherwise, for `rollback --to` and `reject`, it accepts the same releases as the real command. For `--to N`, it works out that N would be live. | That what it prints matches the real command, that it's refused when a plain `rollback` would be, and that it runs no check. |
+| The history | No change to it forgets a release, skips its trial or undoes a rejection, and a verdict changes only its own release. A disk error while reading it isn't taken for an empty history. | That what's saved is read back the same, and that a damaged file is refused. |
+| A kill | The trial, or the going back, is saved before the link moves, unless a failed trial's rejection can't be saved. Going back isn't marked finished until the checks have run after its flip. | |
+| Recovery | It only succeeds once no release is undecided, going back is finished, and there's a live release if there's a proven one to go to. Nothing is copied or pruned before then. It only rejects undecided releases. `recover`, `prune`, `reject` and `rollback --to` don't count as done if they last saw a rejected release live. | That each repair does its job, so that recovery ends. |
+| Pruning | It never removes the live release or its rollback target, and looks again at which those are before each removal. It never removes a release that was found to be linked to, or to have files of its own at a shared path. Besides releases, it only removes `.flip/incoming`, `.flip/trash` and `.flip/trash-N`, where N is a number. | Finding those links and files, and so that everything reached through a shared path is kept. |
+| `keep` and expiry | Pruning only removes a proven release that has at least `keep` newer proven ones on the disk, a rejected one that isn't the latest, or one whose time in the history is more than `max_age_days` ago. Nothing expires without that setting, or with a time in the future. Pruning never saves the history, so it changes no state or reason. | That the time in the history is when the release was prepared, the word "expired", and which commands prune. |
+| Two runs | A run gets an exclusive lock before it changes the site, and takes it only once. | That the lock is held to the end, and keeps others out. |
+| The copy | A copied file is never given a set-id or sticky bit. | Its contents, its other permissions, folders, links and noticing a file that changes. |
 
-All of these rely on reading the link, the folders and the settings correctly, which is only tested.
-So are the exit codes, and that a failed deploy rejects only its own release.
+All of these rely on reading the command line, the settings, the link and the folders correctly,
+which is only tested. So are the exit codes, and that a failed deploy rejects only its own release.
 
 The tests:
 - Deploy, rollback, reject, recovery and pruning run on a simulated disk, with a kill, a power cut
