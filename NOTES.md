@@ -6,7 +6,7 @@ None.
 ## Rules that must always hold
 1. Once there is a `current` link, it names one complete release, whenever the command is killed.
 2. A release is proven only if it passed the team's checks, and its shared paths were connected,
-   both before the flip and while it was live.
+   both before the flip and while it was live. Saving a shared file never gets it rejected.
 3. Rollback picks the newest proven release, and never one that was rejected. A rejection is final.
 4. After a kill, the next run finishes the trial or goes back. It never goes back twice for one
    request.

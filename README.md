@@ -94,7 +94,8 @@ removed once it has been pruned.
 ### Shared paths
 A shared path is *connected* if it leads to the same existing file or folder as its name in
 `shared/` does. A release on trial is rejected unless they're all connected once `checks_before`
-pass, and again once `checks_after` pass.
+pass, and again once `checks_after` pass. A file in `shared/` can be saved at any time, even by
+renaming a new one over it. But such a rename in the release replaces its link, which cuts the path.
 
 Before the site goes back to a proven release, each shared path is connected where that release has
 nothing or an empty folder. Anything else is left there. If a path is still unconnected after the
@@ -155,7 +156,7 @@ The tests:
 - On generated links, pruning has to leave `shared/`, `current` and the releases that are kept for a
   rollback showing the same files.
 - Whatever may be at a shared path is crossed with each stage of a trial, and each cause of going
-  back.
+  back. Each way to link to a shared file is crossed with a save at each moment of that test.
 - Files that are saved through a shared path have to outlast generated commands and edits.
 - The scripts in test/ run the real program with a real shell, real kills and a large site. They
   also repeat the same commands with closed, full and unread outputs. That the output changes

@@ -9,7 +9,7 @@ import system
 import ./history { Number }
 
 // Linux follows no more links than this in one path, so a longer chain reaches nothing.
-const max_links = 40
+pub const max_links = 40
 
 type Identity = (Int, Int)
 
@@ -117,7 +117,7 @@ fn Reach.follow(edit self, path: Str) -> Text? {
   if folder.is_empty() { "/" } else { folder }
 }
 
-fn names_last_first(path: Str) -> List<Text> {
+pub fn names_last_first(path: Str) -> List<Text> {
   path.split('/').filter(name => name is not "" | ".").map(name => Text(name)).reversed()
 }
 

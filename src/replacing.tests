@@ -51,7 +51,7 @@ fn describe(site: Str) -> List<Text> {
 test "whenever a site is replaced, a run changes one site, and by that site's own history" {
   set_time_limit(120s)
   with_two_sites(() => {
-    (command, limit) = each(("deploy build", 500), ("rollback", 150), ("prune", 350))
+    (command, limit) = each(("deploy build", 550), ("rollback", 200), ("prune", 350))
     if command != "deploy build" { expect deploy("three") == 0 }
     if command == "prune" { make_link("releases/1", "site/current") }
     was = (describe("site"), describe("other"))

@@ -6,6 +6,7 @@ import system
 import ./config { SharedPath }
 import ./copying
 import ./history { Number }
+import ./reach { max_links, names_last_first }
 
 // A missing path isn't made, since it may be a secret that nobody has written yet, or a disk that
 // isn't mounted.
@@ -18,11 +19,45 @@ pub fn require_all(site: Path, paths: [SharedPath]) {
 }
 
 // Whether `path` in this release leads to the same existing file or folder as it does in shared/.
+//
+// A save may put a new file there at any moment, so two looks can find different files at the same
+// place. But two routes that meet end at the same file, whichever that is by now.
 pub fn is_connected(site: Path, number: Number, path: SharedPath) -> Bool {
-  io.is_same_file(
-    system.any_path("{site}/releases/{number}/{path}"),
-    system.any_path("{site}/shared/{path}"),
-  )
+  own = system.any_path("{site}/releases/{number}/{path}")
+  kept = system.any_path("{site}/shared/{path}")
+  if route(site, "releases/{number}/{path}").has_any(route(site, "shared/{path}")) {
+    return io.stat(own) is not none and io.stat(kept) is not none
+  }
+
+  // A hard link or a mount is one file in two places. It's looked at twice, so that a file which
+  // has only moved from one to the other, or has handed on its inode, isn't taken for that.
+  io.is_same_file(own, kept) and io.is_same_file(own, kept)
+}
+
+// A point on the way to a file: a folder, and the names that are still to be looked up from there.
+data Waypoint { device: Int, inode: Int, names: List<Text> }
+
+// Follows a path in the site one name at a time, for as far as it can be followed.
+fn route(site: Path, path: Str) -> Set<Waypoint> {
+  var waypoints = Set<Waypoint>(), folder = "{site}", names = names_last_first(path), link_count = 0
+  while link_count <= max_links and names.last() is some(name) {
+    found = (io.stat(system.any_path("{folder}/")) catch _ { none }) else break
+    waypoints.add(Waypoint { device: found.device, inode: found.inode, names: copy names })
+
+    next = "{folder}/{name}"
+    _ = names.pop()
+    link = file_details.link_target(system.any_path(next)) catch _ {
+      folder = next  // If it's a link that couldn't be read, the kernel follows it.
+      continue
+    }
+
+    link_count += 1
+    target = system.decode_file_name(link)
+    if target.starts_with("/") { folder.clear() }
+    names.append(names_last_first(target))
+  }
+
+  waypoints
 }
 
 // Replaces whatever the build has at `path`. No link in the build is followed on the way there.
