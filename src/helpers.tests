@@ -81,6 +81,12 @@ pub fn make_link(target: Str, at: Str) {
   })
 }
 
+// Moves a release's folder out of the site, and leaves a link to it.
+pub fn move_and_link(number: Int) {
+  main_host().run_function(() => io.rename("site/releases/{number}", "moved-{number}"))
+  make_link("../../moved-{number}", "site/releases/{number}")
+}
+
 // Checks pass, unless a test says otherwise.
 pub fn next_check(line: Str, script: Script) { Exec.register_once("/bin/sh", script, [line]) }
 

@@ -1,8 +1,8 @@
 import exec { Script }
 import server/scenarios { kill, main_host, run_command, start_command, wait, write_file }
 import ./helpers {
-  build, checks_run, deploy, fail_next, live_version, make_link, names_in, next_check, remove_tree,
-  roll_back, set_keep, start_until_check, states, with_site,
+  build, checks_run, deploy, fail_next, live_version, make_link, move_and_link, names_in,
+  next_check, remove_tree, roll_back, set_keep, start_until_check, states, with_site,
 }
 import ./history { State }
 
@@ -165,5 +165,15 @@ test "prune still prunes if the link was moved to a release that's rejected or u
     expect result.exit_code == if is_stuck { 2 } else { 3 }
     expect result.stderr.contains("the live release, 4, is rejected") and live_version() == "bad"
     expect names_in("site/releases").join(" ") == if is_stuck { "1 3 4" } else { "3 4" }
+  })
+}
+
+test "prune doesn't leave a live release that was moved, with a link in its place" {
+  with_site(() => {
+    for version in ["one", "two", "three"] { expect deploy(version) == 0 }
+    move_and_link(3)
+    result = run_command("site prune")
+    expect live_version() == "three"
+    expect result.exit_code == 2 and result.stderr.contains("releases/3")
   })
 }
