@@ -26,6 +26,7 @@ None.
 13. Without `max_age_days`, a release's age makes no difference to pruning.
 14. A proven release that hasn't expired, and that `keep` would leave, is never pruned.
 15. Expiry never changes a release's state or its reason.
+16. Neither `recover` nor `prune` moves `current` off a proven release that it still leads to.
 
 ## Other rules
 - A first release that fails after the flip stays live, and the command says so and exits with 3.
@@ -33,6 +34,9 @@ None.
   move from 5 to 3, the next rollback or failed deploy goes to 5.
 - A release whose folder has gone isn't live, even if the link names it. So `rollback --to` only
   rejects it if it's newer.
+- If the live, proven release is moved and linked to during a run, that run takes it to be live
+  still, and exits with 2 only if it has to flip to it or search it. The next command is refused. So
+  is any command that can't tell where such a link leads, as when a folder on the way is closed.
 - A `reject` or a `rollback --to` that rejects a tried release, which isn't live, goes back as
   `recover` would have: to the live release if that's still proven, or else to the newest proven
   one. `checks_after` run there once. If it's killed after its save, the next run finishes this.

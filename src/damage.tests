@@ -140,6 +140,7 @@ test "the live release hasn't gone just because a link in its place can't be fol
 
 test "a release that's moved while the site goes back to it stays live" {
   with_releases(3, () => {
+    write_file("site/flip.json", `{"checks_after": ["smoke"]}`)  // A move would cut a shared path.
     remove_tree("site/current")
     command = each("recover", "prune", "rollback", "reject 1")
     process = start_until_check("smoke", "site {command}")

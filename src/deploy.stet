@@ -119,6 +119,12 @@ pub fn recover(site: Site) -> Outcome {
   // A release that was proven before the kill isn't rejected, which would go back a second time.
   claim before History.reject(_, number, _) { was_seen_undecided(number) }
 
+  // The link isn't moved off a proven release.
+  claim before Site.flip(_, number) {
+    last Site.snapshot returned seen
+      and if seen.live is some(live) and seen.history.state_of(live) == :proven { number == live }
+  }
+
   var outcome = Outcome.done
   while site.snapshot().next_repair() is some(repair) {
     say("recovering: {repair}")

@@ -289,7 +289,7 @@ fn report_rejected_live(opened: Site, otherwise: Outcome) -> Outcome {
 
 fn show_status(path: Path) {
   is_busy = site.is_busy(path)
-  snapshot = site.read_snapshot(io.Folder.open_to_read(path), path)
+  snapshot = site.read_first_snapshot(io.Folder.open_to_read(path), path)
   relay.write_or_drop(:output, status.describe(snapshot, is_busy))
 }
 

@@ -34,7 +34,7 @@ const old_trash_folder = ".flip/trash"  // An earlier version may have left this
 const lock_wait = 1s
 
 // A site that no other run can change, and that this run hasn't touched.
-pub type LockedSite { config: Config, path: Path, top: io.Folder, lock: io.Lock }
+pub type LockedSite { found: Snapshot, config: Config, path: Path, top: io.Folder, lock: io.Lock }
 
 // A site that this run alone may change.
 pub type Site { pub readonly config: Config, path: Path, top: io.Folder, lock: io.Lock }
@@ -53,10 +53,10 @@ pub fn LockedSite.open(path: Path) -> LockedSite {
     fail error.other("another run is changing this site")
   }
 
-  LockedSite { config, path, top, lock }
+  LockedSite { found: read_first_snapshot(top, path), config, path, top, lock }
 }
 
-pub fn LockedSite.snapshot(self) -> Snapshot { read_snapshot(@top, @path) }
+pub fn LockedSite.snapshot(self) -> Snapshot { @found }
 
 pub fn Site.open(take locked: LockedSite) -> Site {
   claim never uses files except [files.read, io.Folder.make_folders, io.Folder.sync]
@@ -66,7 +66,7 @@ pub fn Site.open(take locked: LockedSite) -> Site {
     every folder in ["", ".flip", "releases"] { io.Folder.sync(path: folder) returned _ }
   }
 
-  LockedSite { config, path, top, lock } = take locked
+  LockedSite { config, path, top, lock, .. } = take locked
 
   // A run that was killed may have renamed something without syncing it. This run is about to rely
   // on what it sees, so that has to survive a power cut.
@@ -288,9 +288,20 @@ fn make_folders_writable(release: Path) {
   })
 }
 
+// Every command starts with this. The site still works if the live release's folder was moved, but
+// that release can't be flipped to, connected or searched for links.
+pub fn read_first_snapshot(top: io.Folder, path: Path) -> Snapshot {
+  snapshot = read_snapshot(top, path)
+  if snapshot.live is some(live) and not snapshot.on_disk.has(live) {
+    fail error.other("releases/{live} is live, but it's a link, so move its folder back first")
+  }
+
+  snapshot
+}
+
 // The link is read before the history, since a release is in the history before the link names it.
 // So this also works beside a run that's changing the site.
-pub fn read_snapshot(top: io.Folder, path: Path) -> Snapshot {
+fn read_snapshot(top: io.Folder, path: Path) -> Snapshot {
   link = read_link(top)
   history = read_history(top)
   folders = release_folder_names(top)
@@ -303,8 +314,15 @@ pub fn read_snapshot(top: io.Folder, path: Path) -> Snapshot {
 
   number = linked_number(path, target) else fail foreign_link(target)
   if history.state_of(number) is none { fail foreign_link(target) }
-  live: Number? = if on_disk.has(number) { number } else { none }
-  Snapshot { history, on_disk, live }
+  is_live =
+    on_disk.has(number) or (history.state_of(number) == :proven and leads_to_folder(path, number))
+  Snapshot { history, on_disk, live: if is_live { number } else { none } }
+}
+
+// A loop of links leads nowhere. After any other failure, the release may still be there.
+fn leads_to_folder(path: Path, number: Number) -> Bool {
+  release = system.any_path("{path}/releases/{number}")
+  (io.stat(release) catch io.Error { reason: :invalid, .. } { none })?.kind == :folder
 }
 
 fn read_link(top: io.Folder) -> Text? {

@@ -5,7 +5,9 @@ import ./history { History, Number, Release }
 pub data Snapshot {
   history: History,
   on_disk: Set<Int>,  // The releases that have a folder. A folder is there whole or not at all.
-  live: Number?,      // The release that the link names, unless the link or that folder is missing.
+  // The release that the link names, unless the link or that folder is missing. A proven release is
+  // live for as long as the link leads to a folder, even by way of another link.
+  live: Number?,
 }
 
 pub fn Snapshot.is_usable(self, number: Number) -> Bool {
