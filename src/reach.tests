@@ -68,6 +68,22 @@ test "loops and dangling links end the search" {
   expect reached() == []
 }
 
+test "a link is followed as far as /proc, and no further" {
+  io.make_folders("/proc/7")
+  link("/proc/7/cwd", "/here/site/releases/2")
+  link("site/shared/media", "../releases/1/more")
+  link("site/releases/1/more", each("/proc", "/proc/7/cwd/media", "/here/../proc/7"))
+  expect reached() == [1]
+}
+
+test "a folder that's only named like /proc is searched" {
+  folder = each("/process", "/here/proc", "/here/site/shared/proc")
+  io.make_folders(system.any_path(folder))
+  link("site/shared/media", folder)
+  link("{folder}/old", "/here/site/releases/2")
+  expect reached() == [2]
+}
+
 test "a link to a folder above the releases reaches them all" {
   link("site/shared/all", each("../releases", "..", "/"))
   expect reached() == [1, 2, 3]
