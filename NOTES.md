@@ -11,7 +11,8 @@ None.
 4. After a kill, the next run finishes the trial or goes back. It never goes back twice for one
    request.
 5. Pruning never removes the live release, its rollback target, a release that they link to, or
-   anything that's reached through a shared path, even if it has expired.
+   anything that's reached through a shared path, even if it has expired. A link that leads into
+   `/proc` counts only as far as that.
 6. Two runs never change a site at the same time.
 7. Connecting a path on the way back never removes or overwrites a file, and changes nothing outside
    that release.

@@ -116,6 +116,7 @@ rest, and stays for as long as anything that a check left running may print.
 | No space is reserved, so a full disk may refuse a `rollback`, a `reject`, or a `prune` that has to recover first. | Try `prune`, which otherwise needs no room. If that's refused, free a little space by hand, and run the command again. To be ready, keep a spare file on that disk to delete. |
 | No list of a release's files is kept. A release that someone has edited or emptied is still a rollback target, and a file that leaves the build during the copy is left out. | Let the build finish first. Have your checks test the files, as with `sha256sum -c` on a list in the build. Remove a damaged release's whole folder, and a rollback skips it. |
 | A release's folder can't be a link. If `current` names a proven release that has a link to a folder in its place, every command, even `status`, names it, changes nothing and exits with 2. A link there that leads to no folder, or one in place of any other release, means that the release has gone. | Remove the link, and move the folder back to `releases/N`. To give that release up instead, point `current` at another proven one, or remove the link and run `recover`. To free room, move the whole site, or what's in `shared/`. |
+| Pruning follows a link into `/proc` no further. So one to `/dev/stdout`, `/dev/stderr` or `/etc/mtab` doesn't hold it up, but a release that's only reached through `/proc`, as by `/proc/1/root/...`, isn't kept. | Link to a release by a path that doesn't go through `/proc`. |
 | Checks have no default time limit, even during recovery. One that hangs holds up the site's next deploy too. | Set `check_timeout_seconds`. If a run is already stuck, stop it, set that, and run it again. After a killed trial, `rollback` also skips that release's checks. |
 
 NOTES.md has the finer rules.

@@ -11,6 +11,9 @@ import ./history { Number }
 // Linux follows no more links than this in one path, so a longer chain reaches nothing.
 pub const max_links = 40
 
+// No link is followed beyond this. What's there differs for each process, and much of it is closed.
+const proc_folder = "/proc"
+
 type Identity = (Int, Int)
 
 pub type Reach {
@@ -26,6 +29,8 @@ pub fn Reach.find(site: Path) -> Reach {
   if reach.follow("{top}/shared") is some(shared) { waiting.push(shared) }
 
   while waiting.pop() is some(folder) {
+    if folder == proc_folder { continue }
+
     // This saves searching the whole machine after a link to /.
     if io.is_within(site, system.any_path(folder)) { return Reach { has_whole_site: true } }
     for link in reach.search(folder) {
@@ -64,6 +69,11 @@ pub fn Reach.touches(self, folder: Path) -> Bool {
   is_touched
 }
 
+pub fn leads_into_proc(folder: Path, path: Str) -> Bool {
+  var reach = Reach {}
+  reach.follow("{io.real_path(folder)}/{path}") == proc_folder
+}
+
 // Notes the folders in a tree that hasn't been searched yet, and returns the paths of its links.
 fn Reach.search(edit self, folder: Str) -> List<Text> {
   var links = List<Text>()
@@ -87,7 +97,7 @@ fn Reach.search(edit self, folder: Str) -> List<Text> {
 
 // Resolves an absolute path one name at a time, as the kernel does, and notes each folder on the
 // way. A real path wouldn't do, since it hides a release that only holds a link in the chain.
-// Returns where it ends, if that's a folder.
+// Returns where it ends, if that's a folder. A path that enters /proc ends there.
 fn Reach.follow(edit self, path: Str) -> Text? {
   var folder = "", names = names_last_first(path), link_count = 0
   while names.pop() is some(name) {
@@ -96,6 +106,7 @@ fn Reach.follow(edit self, path: Str) -> Text? {
       continue
     }
 
+    if folder.is_empty() and name == "proc" { return proc_folder }
     next = system.any_path("{folder}/{name}")
     found = try io.stat_no_follow(next)
     match found.kind {

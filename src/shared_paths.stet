@@ -6,7 +6,7 @@ import system
 import ./config { SharedPath }
 import ./copying
 import ./history { Number }
-import ./reach { max_links, names_last_first }
+import ./reach { leads_into_proc, max_links, names_last_first }
 
 // A missing path isn't made, since it may be a secret that nobody has written yet, or a disk that
 // isn't mounted.
@@ -83,6 +83,7 @@ pub fn sync_link(release: io.Folder, path: SharedPath) {
 // Whether `path` leads to files in the release itself, as when the release is older than that
 // setting, or something replaced its link. What was saved there has no other copy.
 pub fn is_kept_in(release: Path, path: SharedPath) -> Bool {
+  if leads_into_proc(release, path) { return false }
   end = system.any_path("{release}/{path}")
   found = io.stat(end) else return false
   io.is_within(end, release) and (found.kind != :folder or not io.list_names(end).is_empty())
