@@ -177,3 +177,13 @@ test "prune doesn't leave a live release that was moved, with a link in its plac
     expect result.exit_code == 2 and result.stderr.contains("releases/3")
   })
 }
+
+test "recover and prune say so if the only proven release has lost its folder" {
+  with_site(() => {
+    expect deploy("one") == 0
+    remove_tree("site/releases/1")
+    result = run_command("site {each("recover", "prune")}")
+    expect result.exit_code == 3 and result.stderr == "flip: no release is live\n"
+    expect deploy("two") == 0 and live_version() == "two"
+  })
+}
