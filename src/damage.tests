@@ -59,6 +59,11 @@ fn with_layout(layout: Layout, scene: fn()) {
   })
 }
 
+fn link_target() -> Text? {
+  if not names_in("site").has("current") { return none }
+  main_host().run_function(() => file_details.link_target("site/current").utf8_lossy())
+}
+
 fn Layout.linked(self) -> (State, Folder)? { @link.map(number => @releases[number - 1]) }
 
 fn Layout.is_refused(self) -> Bool { @linked() is some((:proven, :moved)) }
@@ -74,6 +79,29 @@ test "neither recover nor prune leaves a proven release that the link still lead
     }
 
     expect (result.exit_code == 2) == layout.is_refused()
+  })
+}
+
+test "recover and prune say that no release is live exactly if the site is down, and isn't new" {
+  layout = each_layout()
+  command = each("recover", "prune")
+  if layout.is_refused() { return }
+  with_layout(layout, () => {
+    result = run_command("site {command}")
+
+    // A link in place of a release that isn't proven doesn't make it live.
+    is_served = read_through("site/current/app") is some(number)
+      and layout.releases[(number.to_int() else 0) - 1].1 == :in_place
+    is_down = not is_served and (layout.link is not none or states().has(:proven))
+    expect result.stderr.contains("no release is live") == is_down
+    if not is_down { return }
+
+    expect result.exit_code == 3 and link_target() == layout.link.map(number => "releases/{number}")
+    if command == "prune" and layout.releases[0].1 == :in_place {
+      expect not names_in("site/releases").has("1")
+    }
+
+    expect run_command("site deploy build").exit_code == 0 and live_version() == "3"
   })
 }
 

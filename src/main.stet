@@ -225,6 +225,13 @@ fn change(take locked: LockedSite, action: Action) -> Outcome {
       and (after History.reject(_, _, _) returned _ { Site.snapshot returned _ })
   }
 
+  // These only report success with no release live if the site has no link and no proven release.
+  claim if succeeds and result == :done and action is :recover | :prune {
+    last Site.snapshot returned seen
+      and (seen.live is not none
+        or (not seen.has_link and every release in seen.history.releases { release.state != :proven }))
+  }
+
   // A direct print could wait for its reader, or end the run.
   claim never uses Stdout
   claim never uses Log

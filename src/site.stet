@@ -310,13 +310,13 @@ fn read_snapshot(top: io.Folder, path: Path) -> Snapshot {
     if folders.has("{release.number}") { on_disk.add(release.number) }
   }
 
-  target = link else return Snapshot { history, on_disk, live: none }
+  target = link else return Snapshot { history, on_disk, live: none, has_link: false }
 
   number = linked_number(path, target) else fail foreign_link(target)
   if history.state_of(number) is none { fail foreign_link(target) }
   is_live =
     on_disk.has(number) or (history.state_of(number) == :proven and leads_to_folder(path, number))
-  Snapshot { history, on_disk, live: if is_live { number } else { none } }
+  Snapshot { history, on_disk, live: if is_live { number } else { none }, has_link: true }
 }
 
 // A loop of links leads nowhere. After any other failure, the release may still be there.

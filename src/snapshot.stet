@@ -8,6 +8,7 @@ pub data Snapshot {
   // The release that the link names, unless the link or that folder is missing. A proven release is
   // live for as long as the link leads to a folder, even by way of another link.
   live: Number?,
+  has_link: Bool,  // Whether `current` exists, even if it leads nowhere.
 }
 
 pub fn Snapshot.is_usable(self, number: Number) -> Bool {

@@ -12,7 +12,7 @@ fn site_with(states: [State], live: Number?) -> Snapshot {
     if state is :rejected { history.reject(number, "a check failed") }
   }
 
-  Snapshot { history, on_disk, live }
+  Snapshot { history, on_disk, live, has_link: live is not none }
 }
 
 test "rollback skips every release that isn't proven" {
