@@ -47,7 +47,8 @@ None.
 - A full disk may refuse a request, or a prune that has to recover first. No space is reserved.
 - No list of a release's files is kept. A release counts as complete while its folder exists.
 - Checks have no default time limit, even during recovery.
-- A `prune` that can't finish exits with 2, even if it also says that the live release is rejected.
+- A `prune` that can't finish exits with 2, even if it also says that the live release is rejected,
+  or that none is live.
 - A second run waits a second for the site, and then gives up with 2. It doesn't queue.
 - Ctrl-C and SIGTERM count as kills. The running check is ended, and the next run recovers.
 - If the site's folder is moved or replaced during a run, the run stops with 2, as if it were

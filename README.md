@@ -51,7 +51,7 @@ flip site status
 | 0 | It's done. |
 | 1 | The release on trial was rejected, and isn't live. |
 | 2 | The command was refused, or a file operation failed. `status` says whether the site needs recovery. |
-| 3 | The release that it went back to failed its checks or has an unconnected shared path, or there was no proven release to go back to. `recover`, `prune`, `reject` and `rollback --to` also exit with 3 if they end with a rejected release live. They leave the link there, and `prune` still prunes. |
+| 3 | The release that it went back to failed its checks or has an unconnected shared path, or there was no proven release to go back to. `recover`, `prune`, `reject` and `rollback --to` also exit with 3 if they end with a rejected release live. So do `recover` and `prune` if they end with no release live, though `current` exists or the history has a proven release. They leave the link as it is, and `prune` still prunes. |
 
 ### Backing out several releases
 `rollback --to` and `reject` are judged on the site as it's found, and a refusal changes nothing.
@@ -140,7 +140,7 @@ Below, an *undecided* release is one that's still prepared or tried, as after a 
 | A dry run | It changes no file of the site, and it's refused if the site needs recovery. Otherwise, for `rollback --to` and `reject`, it accepts the same releases as the real command. For `--to N`, it works out that N would be live. | That what it prints matches the real command, that it's refused when a plain `rollback` would be, and that it runs no check. |
 | The history | No change to it forgets a release, skips its trial or undoes a rejection, and a verdict changes only its own release. A disk error while reading it isn't taken for an empty history. | That what's saved is read back the same, and that a damaged file is refused. |
 | A kill | The trial, or the going back, is saved before the link moves, unless a failed trial's rejection can't be saved. Going back isn't marked finished until the checks have run after its flip. | |
-| Recovery | It only succeeds once no release is undecided, going back is finished, and there's a live release if there's a proven one to go to. Nothing is copied or pruned before then. It only rejects undecided releases. `recover`, `prune`, `reject` and `rollback --to` don't count as done if they last saw a rejected release live. | That each repair does its job, so that recovery ends. |
+| Recovery | It only succeeds once no release is undecided, going back is finished, and there's a live release if there's a proven one to go to. Nothing is copied or pruned before then. It only rejects undecided releases. `recover`, `prune`, `reject` and `rollback --to` don't count as done if they last saw a rejected release live. Nor do `recover` and `prune` if they last saw none live, unless there was no link and no proven release. | That each repair does its job, so that recovery ends. |
 | Pruning | It never removes the live release or its rollback target, and looks again at which those are before each removal. It never removes a release that was found to be linked to, or to have files of its own at a shared path. Besides releases, it only removes `.flip/incoming`, `.flip/trash` and `.flip/trash-N`, where N is a number. | Finding those links and files, and so that everything reached through a shared path is kept. |
 | `keep` and expiry | Pruning only removes a proven release that has at least `keep` newer proven ones on the disk, a rejected one that isn't the latest, or one whose time in the history is more than `max_age_days` ago. Nothing expires without that setting, or with a time in the future. Pruning never saves the history, so it changes no state or reason. | That the time in the history is when the release was prepared, the word "expired", and which commands prune. |
 | Two runs | A run gets an exclusive lock before it changes the site, and takes it only once. | That the lock is held to the end, and keeps others out. |

@@ -10,6 +10,7 @@ import ./plan { Plan, Request, foretell }
 import ./prune
 import ./relay { Relay }
 import ./site { LockedSite, Site }
+import ./snapshot { Snapshot }
 import ./status
 
 // A release is tried, and then proven, only when its own checks for that step have just passed.
@@ -229,7 +230,8 @@ fn change(take locked: LockedSite, action: Action) -> Outcome {
   claim if succeeds and result == :done and action is :recover | :prune {
     last Site.snapshot returned seen
       and (seen.live is not none
-        or (not seen.has_link and every release in seen.history.releases { release.state != :proven }))
+        or (not seen.has_link
+          and every release in seen.history.releases { release.state != :proven }))
   }
 
   // A direct print could wait for its reader, or end the run.
@@ -257,11 +259,12 @@ fn back_out(take locked: LockedSite, request: Request, reason: Str) -> Outcome {
   plan = Plan(locked.snapshot(), request)
   opened = Site.open(locked)
   outcome = deploy.back_out(opened, plan, reason)
-  if opened.snapshot().rollback_target() is none { say("the site has no rollback target") }
-  report_rejected_live(opened, outcome)
+  snapshot = opened.snapshot()
+  if snapshot.rollback_target() is none { say("the site has no rollback target") }
+  report_rejected_live(snapshot, outcome)
 }
 
-fn recover(opened: Site) -> Outcome { report_rejected_live(opened, deploy.recover(opened)) }
+fn recover(opened: Site) -> Outcome { report_health(opened, deploy.recover(opened)) }
 
 fn deploy_and_prune(opened: Site, build: Path) -> Outcome {
   outcome = deploy.deploy(opened, build)
@@ -276,16 +279,26 @@ fn deploy_and_prune(opened: Site, build: Path) -> Outcome {
 fn recover_and_prune(opened: Site) -> Outcome {
   outcome = deploy.recover(opened)
   prune.prune(opened) catch e {
-    _ = report_rejected_live(opened, outcome)
+    _ = report_health(opened, outcome)
     fail e
   }
 
-  report_rejected_live(opened, outcome)
+  report_health(opened, outcome)
+}
+
+// Recovery does nothing for a site with no proven release to go to, so someone has to be told.
+fn report_health(opened: Site, otherwise: Outcome) -> Outcome {
+  snapshot = opened.snapshot()
+  if snapshot.is_down() {
+    say("no release is live")
+    return :unhealthy
+  }
+
+  report_rejected_live(snapshot, otherwise)
 }
 
 // Recovery leaves the link on a rejected release, so someone has to be told.
-fn report_rejected_live(opened: Site, otherwise: Outcome) -> Outcome {
-  snapshot = opened.snapshot()
+fn report_rejected_live(snapshot: Snapshot, otherwise: Outcome) -> Outcome {
   if snapshot.live is some(live) and snapshot.history.state_of(live) == :rejected {
     say("the live release, {live}, is rejected")
     return :unhealthy

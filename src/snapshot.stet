@@ -11,6 +11,11 @@ pub data Snapshot {
   has_link: Bool,  // Whether `current` exists, even if it leads nowhere.
 }
 
+// A site with no link and no proven release isn't down, since it may never have been up.
+pub fn Snapshot.is_down(self) -> Bool {
+  @live is none and (@has_link or @history.releases.any(release => release.state == :proven))
+}
+
 pub fn Snapshot.is_usable(self, number: Number) -> Bool {
   @history.state_of(number) == :proven and @on_disk.has(number)
 }
