@@ -2,7 +2,7 @@ import exec { Script }
 import server/scenarios { kill, main_host, run_command, start_command, wait, write_file }
 import ./helpers {
   build, checks_run, deploy, fail_next, live_version, make_link, move_and_link, names_in,
-  next_check, remove_tree, roll_back, set_keep, start_until_check, states, with_site,
+  next_check, rejections, remove_tree, roll_back, set_keep, start_until_check, states, with_site,
 }
 import ./history { State }
 
@@ -185,5 +185,17 @@ test "recover and prune say so if the only proven release has lost its folder" {
     result = run_command("site {each("recover", "prune")}")
     expect result.exit_code == 3 and result.stderr == "flip: no release is live\n"
     expect deploy("two") == 0 and live_version() == "two"
+  })
+}
+
+test "a killed trial whose link or folder is then removed goes back once" {
+  with_site(() => {
+    kill_second_deploy_during("smoke")
+    remove_tree(each("site/current", "site/releases/2"))
+    count = checks_run().size
+    result = run_command("site recover")
+    expect checks_run()[count..] == ["smoke 1"] and result.stderr.count("went back") == 1
+    expect result.exit_code == 0 and live_version() == "one"
+    expect rejections() == ["2 its deploy was interrupted"]
   })
 }
