@@ -1,5 +1,6 @@
 // Lays out each site that kills and hand edits can leave with two releases, and judges commands by
 // what a web server would see.
+import exec { Script }
 import file_details
 import io
 import server/scenarios { main_host, run_command, write_file }
@@ -102,6 +103,25 @@ test "recover and prune say that no release is live exactly if the site is down,
     }
 
     expect run_command("site deploy build").exit_code == 0 and live_version() == "3"
+  })
+}
+
+test "recovery goes back at most once, whichever command does it" {
+  layout = each_layout()
+  command = each("recover", "rollback", "prune", "deploy build", "reject 1", "reject 2")
+  with_layout(layout, () => {
+    if each(false, true) { Exec.register("/bin/sh", Script { code: 1 }, ["smoke"]) }
+    result = run_command("site {command}")
+
+    // A deploy may go back again for its own release.
+    (recovery, _) = result.stderr.cut_text("prepared release 3")
+    expect recovery.count("went back") <= 1
+    checks = checks_run()
+    trial = checks.find("smoke 3") else checks.size
+    expect checks[..trial].all(check => checks[..trial].count(other => other == check) == 1)
+    if result.exit_code != 2 {
+      expect not run_command("site status").stdout.contains("needs recovery")
+    }
   })
 }
 

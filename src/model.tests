@@ -31,6 +31,7 @@ type Step =
   | prune
   | move_link(Early)
   | lose_link
+  | lose_folder
   | share(Early)
   | move_clock(Jump)
 
@@ -47,6 +48,7 @@ data Model {
   days_prepared: List<Int> = [],
   folders: List<Int> = [],
   live: Int? = none,
+  lost: Int? = none,    // The release that the link was on when its folder was removed.
   shared: Int? = none,  // The release that a shared path reaches.
   unfinished: Unfinished = :nothing,
 }
@@ -59,6 +61,19 @@ fn Model.is_going_back(self) -> Bool {
   @unfinished == :going_back
     or (@unfinished == :flip and not @proven().is_empty())
     or (@live is none and @target() is not none)
+}
+
+fn Model.link(self) -> Int? { @live else @lost }
+
+// How many times recovery runs `checks_after`.
+fn Model.restart_count(self) -> Int {
+  if @unfinished == :trial or (@is_going_back() and not @proven().is_empty()) { 1 } else { 0 }
+}
+
+// The link, or its folder, has been removed.
+fn Model.lose_live(edit self) {
+  @live = none
+  if @unfinished == :trial { @unfinished = :flip }
 }
 
 fn Model.set_latest(edit self, state: State) { @states[@states.size - 1] = state }
@@ -133,7 +148,7 @@ fn Model.deploy(edit self, fate: Fate) -> Int? {
 fn Model.roll_back(edit self) -> Int {
   if @is_going_back() {
     @recover()
-    return 0
+    return if @proven().is_empty() { 3 } else { 0 }
   }
 
   if @unfinished is :checks_before | :flip { @recover() }
@@ -198,7 +213,9 @@ fn roll_back_both(edit model: Model) {
   was = model
   exit_code = model.roll_back()
   expect_foretold("rollback", was, if exit_code == 0 { model } else { none })
+  count = checks_run().size
   expect run_command("site rollback").exit_code == exit_code
+  expect checks_run().size - count == if exit_code == 0 { 1 } else { 0 }
 }
 
 // If it's killed, it's repeated.
@@ -234,7 +251,7 @@ fn deploy_both(edit model: Model, fate: Fate) {
   build("{model.states.size + 1}")
 
   // Recovery's checks come first, and pass.
-  if model.unfinished == :trial or model.is_going_back() { next_check("smoke", Script {}) }
+  if model.restart_count() == 1 { next_check("smoke", Script {}) }
   check = if fate is :fails_before | :killed_before { "unit" } else { "smoke" }
   exit_code = model.deploy(fate) else {
     kill_during(check, "site deploy build")
@@ -242,7 +259,7 @@ fn deploy_both(edit model: Model, fate: Fate) {
     // No check runs just before the flip, so the run is killed after it, and the flip is undone.
     if fate == :killed_at_flip {
       remove_tree("site/current")
-      if model.live is some(live) { make_link("releases/{live}", "site/current") }
+      if model.link() is some(number) { make_link("releases/{number}", "site/current") }
     }
 
     return
@@ -259,27 +276,39 @@ fn take_step(edit model: Model, step: Step) {
     :deploy_two => for _ in 0..2 { deploy_both(edit model, :passes) }
     :request(request, is_killed) => request_both(edit model, request, is_killed)
     :rollback => roll_back_both(edit model)
-    :killed_rollback => if model.roll_back() == 0 {
-      kill_during("smoke", "site rollback")
-      model.unfinished = :going_back
-    } else {
-      expect run_command("site rollback").exit_code == 2
+    :killed_rollback => match model.roll_back() {
+      0 => {
+        kill_during("smoke", "site rollback")
+        model.unfinished = :going_back
+      }
+      exit_code => expect run_command("site rollback").exit_code == exit_code
     }
     :recover | :prune => {
+      count = checks_run().size + model.restart_count()
+      is_stranded = model.unfinished == :going_back and model.proven().is_empty()
       model.recover()
       if step == :prune { model.prune() }
       is_rejected = model.live is some(live) and model.states[live - 1] == :rejected
+      is_down = model.live is none and (model.link() is not none or model.states.has(:proven))
       result = run_command("site {step}")
-      expect result.exit_code == if is_rejected { 3 } else { 0 }
+      expect result.exit_code == if is_rejected or is_down or is_stranded { 3 } else { 0 }
+      expect result.stderr.contains("no release is live") == is_down and checks_run().size == count
       expect result.stderr.contains("is rejected") == is_rejected
     }
     :move_link(number) => if is_settled and model.folders.has(number) {
       make_link("releases/{number}", "site/current")
       model.live = number
     }
-    :lose_link => if is_settled {
+    :lose_link => {
       remove_tree("site/current")
-      model.live = none
+      model.lost = none
+      model.lose_live()
+    }
+    :lose_folder => if model.live is some(live) {
+      remove_tree("site/releases/{live}")
+      model.folders.retain(number => number != live)
+      model.lost = live
+      model.lose_live()
     }
     :share(number) => {
       make_link("../releases/{number}/app", "site/shared/old")
@@ -301,7 +330,7 @@ fn check_steps(steps: [Step], keep: Keep = 2, has_age_limit: Bool = false) {
       take_step(edit model, step)
       expect states() == model.states
       expect names_in("site/releases") == model.folders.map(number => "{number}").sorted()
-      expect names_in("site").has("current") == (model.live is not none)
+      expect names_in("site").has("current") == (model.link() is not none)
       if model.live is some(number) { expect live_version() == "{number}" }
     }
   })
@@ -328,4 +357,17 @@ test "a site agrees with a plain model after a kill at the flip" (live: Early, r
     :deploy(:killed_at_flip),
     :request(request, is_killed: each(false, true)),
   ])
+}
+
+test "a site agrees with a plain model after a killed trial loses its link or folder" {
+  next = each(
+    Step.recover,
+    Step.prune,
+    Step.rollback,
+    Step.killed_rollback,
+    Step.deploy(:passes),
+    Step.deploy(:fails_after),
+    Step.request(:reject(1, 1), is_killed: each(false, true)),
+  )
+  check_steps([:deploy_two, :deploy(:killed_after), each(Step.lose_link, Step.lose_folder), next])
 }
