@@ -9,7 +9,7 @@ None.
    both before the flip and while it was live. Saving a shared file never gets it rejected.
 3. Rollback picks the newest proven release, and never one that was rejected. A rejection is final.
 4. After a kill, the next run finishes the trial or goes back. It never goes back twice for one
-   request.
+   request, and a recovery that's left undisturbed goes back at most once.
 5. Pruning never removes the live release, its rollback target, a release that they link to, or
    anything that's reached through a shared path, even if it has expired. A link that leads into
    `/proc` counts only as far as that.

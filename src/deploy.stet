@@ -132,15 +132,30 @@ pub fn recover(site: Site) -> Outcome {
       :finish_trial(number) => outcome = finish_trial(site, number)
       :abandon_trial(number) => start_going_back(site, number, interrupted)
       :reject(number) => reject(site, number, interrupted)
-      :go_back => {
-        // If the link was lost, the history doesn't say this yet.
-        site.record((edit history) => history.start_going_back())
-        outcome = finish_going_back(site)
-      }
+      :go_back => outcome = go_back(site)
     }
   }
 
   outcome
+}
+
+// An unfinished deploy ends here too, or the site would go back a second time for it. If there's
+// nowhere to go, it's left alone, since its release may yet pass its trial.
+fn go_back(site: Site) -> Outcome {
+  snapshot = site.snapshot()
+  abandoned = if snapshot.way_back() is none {
+    List<Number>()
+  } else {
+    snapshot.history.undecided()
+  }
+
+  for number in abandoned { say_rejected(number, interrupted) }
+  site.record((edit history) => {
+    history.reject_all(abandoned, interrupted)
+    history.start_going_back()  // If the link was lost, the history doesn't say this yet.
+  })
+
+  finish_going_back(site)
 }
 
 // The history gets the release before its folder appears, so a kill can't leave a folder in
