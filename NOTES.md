@@ -63,8 +63,9 @@ None.
   link. If its name in `shared/` has gone, the link is still made, and works once that's restored.
 - Shared paths are only tested in a trial and on the way back. A `recover` with nothing to finish
   doesn't test them.
-- A plain `rollback` with no target is refused, even after a killed trial, which it leaves for
-  `recover`.
+- After a deploy that was killed between being marked tried and its flip, a plain `rollback` rejects
+  only that release, stays on the live one, and needs no target. With no target, it's refused if a
+  killed trial's release is live, and leaves that for `recover`.
 - A release fails its trial if the link doesn't name it when its checks end. A link that's moved
   away and back during them isn't noticed.
 - What `checks_before` write in a release is synced before the flip. What checks write elsewhere, or

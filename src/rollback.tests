@@ -4,7 +4,7 @@ import server/scenarios {
 }
 import ./helpers {
   build, deploy, fail_next, live_version, make_link, next_check, rejections, remove_tree, roll_back,
-  start_until_check, states, with_site,
+  start_until_check, states, with_releases, with_site,
 }
 
 with scenarios
@@ -121,5 +121,16 @@ test "what a rollback's recovery rejects gets recovery's reason" {
     kill()
     expect run_command("site rollback --reason slow").exit_code == 0
     expect rejections() == ["2 slow", "3 its deploy was interrupted"]
+  })
+}
+
+test "after a kill just before the flip, a rollback rejects only that release, with no target" {
+  count = each(1, 2)
+  with_releases(count, () => {
+    _ = start_until_check("smoke", "site deploy build")
+    kill()
+    make_link("releases/{count}", "site/current")  // This undoes the flip.
+    expect roll_back() == 0 and live_version() == "{count}"
+    expect rejections() == ["{count + 1} its deploy was interrupted"]
   })
 }
