@@ -1,6 +1,6 @@
 #!/bin/sh
 # Checks the exit code and the output when real checks cut a shared path or fail a first release,
-# when several releases are backed out, and when releases expire.
+# when several releases are backed out, when releases expire, and when a site has been damaged.
 set -eu
 
 new_site() {
@@ -116,3 +116,45 @@ expect status 0 "live: 4,rollback target: 3,,\
 1  proven    $future-01-01T09:00:00Z  /build  [removed]," ''
 write_history $four tried:$future-05-01
 expect 'reject 5' 0 'restart 4,' hand
+
+new_site
+echo old > site/shared/state.json
+echo '{"shared": ["state.json"],
+  "checks_before": ["cd $FLIP_SITE/shared; echo saved > new; mv new state.json"],
+  "checks_after": ["cat state.json", "cp state.json new; mv new state.json"]}' > site/flip.json
+expect 'deploy build' 3 saved, connected
+
+new_site
+mkdir site/shared/log
+echo '{"keep": 1, "shared": ["log"], "checks_after": ["echo restart $FLIP_RELEASE",
+  "ln -sfn /dev/stdout log/app.log; ln -sfn $FLIP_SITE/releases/1/index.html log/first.html"]}' \
+  > site/flip.json
+write_history proven:2026-12-01 proven:2026-12-02 proven:2026-12-03 proven:2026-12-04
+expect prune 0 'restart 4,' 'pruned release 2'
+expect status 0 "live: 4,rollback target: 3,,\
+4  proven    2026-12-04T09:00:00Z  /build,\
+3  proven    2026-12-03T09:00:00Z  /build,\
+2  proven    2026-12-02T09:00:00Z  /build  [removed],\
+1  proven    2026-12-01T09:00:00Z  /build," ''
+mv site/releases/4 moved
+ln -s ../../moved site/releases/4
+expect prune 2 '' releases/4
+expect status 2 '' releases/4
+[ "$(cat site/current/index.html)" = 4 ]
+
+new_restarting_site() {
+  new_site
+  echo '{"checks_after": ["echo restart $FLIP_RELEASE"]}' > site/flip.json
+  write_history "$@"
+}
+
+new_restarting_site proven:2026-12-01
+rm -r site/releases
+expect recover 3 '' 'no release is live'
+
+new_restarting_site proven:2026-12-01 tried:2026-12-02
+expect recover 0 'restart 1,' 'rejecting release 2'
+
+new_restarting_site proven:2026-12-01 proven:2026-12-02 tried:2026-12-03
+rm -r site/releases/3
+expect 'deploy build' 0 'restart 2,restart 4,' 'rejecting release 3'
