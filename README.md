@@ -115,7 +115,7 @@ rest, and stays for as long as anything that a check left running may print.
 |-|-|
 | No space is reserved, so a full disk may refuse a `rollback`, a `reject`, or a `prune` that has to recover first. | Try `prune`, which otherwise needs no room. If that's refused, free a little space by hand, and run the command again. To be ready, keep a spare file on that disk to delete. |
 | No list of a release's files is kept. A release that someone has edited or emptied is still a rollback target, and a file that leaves the build during the copy is left out. | Let the build finish first. Have your checks test the files, as with `sha256sum -c` on a list in the build. Remove a damaged release's whole folder, and a rollback skips it. |
-| A release's folder can't be a link. If `current` names a proven release that has a link to a folder in its place, every command, even `status`, names it, changes nothing and exits with 2. A link there that leads to no folder, or one in place of any other release, means that the release has gone. | Remove the link, and move the folder back to `releases/N`. To give that release up instead, point `current` at another proven one, or remove the link and run `recover`. To free room, move the whole site, or what's in `shared/`. |
+| A release's folder can't be a link. If `current` names a proven release that has a link to a folder in its place, every command, even `status`, names it, changes nothing and exits with 2. A link there that leads to no folder, or one in place of any other release, means that the release has gone. | Remove the link at `releases/N`, and move the folder back there. To give that release up instead, just remove that link, and run `recover`. To free room, move the whole site, or what's in `shared/`. |
 | Pruning follows a link into `/proc` no further. So one to `/dev/stdout`, `/dev/stderr` or `/etc/mtab` doesn't hold it up, but a release that's only reached through `/proc`, as by `/proc/1/root/...`, isn't kept. | Link to a release by a path that doesn't go through `/proc`. |
 | Checks have no default time limit, even during recovery. One that hangs holds up the site's next deploy too. | Set `check_timeout_seconds`. If a run is already stuck, stop it, set that, and run it again. After a killed trial, `rollback` also skips that release's checks. |
 
@@ -140,7 +140,7 @@ Below, an *undecided* release is one that's still prepared or tried, as after a 
 | A dry run | It changes no file of the site, and it's refused if the site needs recovery. Otherwise, for `rollback --to` and `reject`, it accepts the same releases as the real command. For `--to N`, it works out that N would be live. | That what it prints matches the real command, that it's refused when a plain `rollback` would be, and that it runs no check. |
 | The history | No change to it forgets a release, skips its trial or undoes a rejection, and a verdict changes only its own release. A disk error while reading it isn't taken for an empty history. | That what's saved is read back the same, and that a damaged file is refused. |
 | A kill | The trial, or the going back, is saved before the link moves, unless a failed trial's rejection can't be saved. Going back isn't marked finished until the checks have run after its flip. | |
-| Recovery | It only succeeds once no release is undecided, going back is finished, and there's a live release if there's a proven one to go to. Nothing is copied or pruned before then. It only rejects undecided releases. `recover`, `prune`, `reject` and `rollback --to` don't count as done if they last saw a rejected release live. Nor do `recover` and `prune` if they last saw none live, unless there was no link and no proven release. | That each repair does its job, so that recovery ends. |
+| Recovery | It only succeeds once no release is undecided, going back is finished, and there's a live release if there's a proven one to go to. Nothing is copied or pruned before then. It only rejects undecided releases, and doesn't flip away from a proven release that it has just seen live. `recover`, `prune`, `reject` and `rollback --to` don't count as done if they last saw a rejected release live. Nor do `recover` and `prune` if they last saw none live, unless there was no link and no proven release. | That each repair does its job, so that recovery ends, and that it goes back at most once. Seeing that a moved release is still live, and refusing that site. |
 | Pruning | It never removes the live release or its rollback target, and looks again at which those are before each removal. It never removes a release that was found to be linked to, or to have files of its own at a shared path. Besides releases, it only removes `.flip/incoming`, `.flip/trash` and `.flip/trash-N`, where N is a number. | Finding those links and files, and so that everything reached through a shared path is kept. |
 | `keep` and expiry | Pruning only removes a proven release that has at least `keep` newer proven ones on the disk, a rejected one that isn't the latest, or one whose time in the history is more than `max_age_days` ago. Nothing expires without that setting, or with a time in the future. Pruning never saves the history, so it changes no state or reason. | That the time in the history is when the release was prepared, the word "expired", and which commands prune. |
 | Two runs | A run gets an exclusive lock before it changes the site, and takes it only once. | That the lock is held to the end, and keeps others out. |
@@ -155,14 +155,16 @@ The tests:
   another at each file operation of a deploy, a plain rollback and a prune.
 - Generated series of commands, dry runs, kills, hand edits and jumps of the clock are compared with
   a plain model.
+- Commands are run on two releases in many mixes of states, with their folders or the link lost or
+  moved.
 - On generated links, pruning has to leave `shared/`, `current` and the releases that are kept for a
   rollback showing the same files.
 - Whatever may be at a shared path is crossed with each stage of a trial, and each cause of going
   back. Each way to link to a shared file is crossed with a save at each moment of that test.
 - Files that are saved through a shared path have to outlast generated commands and edits.
-- The scripts in test/ run the real program with a real shell, real kills and a large site. They
-  also repeat the same commands with closed, full and unread outputs. That the output changes
-  nothing is only tested.
+- The scripts in test/ run the real program with a real shell, real kills, a large site, links into
+  `/proc` and a shared file that's saved nonstop. They also repeat the same commands with closed,
+  full and unread outputs. That the output changes nothing is only tested.
 - The search compares folders by inode, to notice a bind mount. No test makes one, so a folder
   that's moved after the search stands in for it.
 
