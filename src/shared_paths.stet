@@ -14,7 +14,7 @@ pub fn require_all(site: Path, paths: [SharedPath]) {
   for path in paths {
     // The operator may have linked it to anywhere.
     kept = system.any_path("{site}/shared/{path}")
-    if io.stat(kept) is none { fail error.other("{kept} doesn't exist, so make it first") }
+    if look_at(kept) is none { fail error.other("{kept} doesn't exist, so make it first") }
   }
 }
 
@@ -26,12 +26,18 @@ pub fn is_connected(site: Path, number: Number, path: SharedPath) -> Bool {
   own = system.any_path("{site}/releases/{number}/{path}")
   kept = system.any_path("{site}/shared/{path}")
   if route(site, "releases/{number}/{path}").has_any(route(site, "shared/{path}")) {
-    return io.stat(own) is not none and io.stat(kept) is not none
+    return look_at(own) is not none and look_at(kept) is not none
   }
 
   // A hard link or a mount is one file in two places. It's looked at twice, so that a file which
   // has only moved from one to the other, or has handed on its inode, isn't taken for that.
   io.is_same_file(own, kept) and io.is_same_file(own, kept)
+}
+
+// The runtime denies a look if a link on the way is replaced during it, as by the first save of a
+// shared file that was a link.
+fn look_at(path: Path) -> io.Stat? {
+  io.stat(path) catch io.Error { reason: :denied, .. } { io.stat(path) }
 }
 
 // A point on the way to a file: a folder, and the names that are still to be looked up from there.
@@ -85,7 +91,7 @@ pub fn sync_link(release: io.Folder, path: SharedPath) {
 pub fn is_kept_in(release: Path, path: SharedPath) -> Bool {
   if leads_into_proc(release, path) { return false }
   end = system.any_path("{release}/{path}")
-  found = io.stat(end) else return false
+  found = look_at(end) else return false
   io.is_within(end, release) and (found.kind != :folder or not io.list_names(end).is_empty())
 }
 

@@ -1,4 +1,5 @@
 // Crosses what may be at a shared path with each way for a release to become live.
+import system { FakeDisk }
 import server/scenarios { HostProcess, kill, main_host, run_command, start_command, write_file }
 import ./helpers {
   build, checks_run, deploy, fail_next, live_version, make_folder, make_link, remove_tree,
@@ -161,4 +162,16 @@ test "going back shows the shared files or says why not, and only fills a vacant
     expect exit_code == if layout.standing == :cut { 3 } else { cause.exit_code }
     expect process.stderr().contains("public/uploads") == (layout.standing == :cut)
   })
+}
+
+test "a shared file is found after one look at it is denied, but not if every look is" {
+  var disk = FakeDisk.new()
+  disk.write_file("site/shared/.env", "")
+  with Fs, Disk, FileInfo, FileControl = edit disk {
+    FileInfo.stat.answer_next(:failed(:denied))
+    require_all("site", [".env"])
+
+    Fs.denied = ["site/shared/.env"]
+    expect require_all("site", [".env"]) fails io.Error { reason: :denied, .. }
+  }
 }
