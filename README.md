@@ -106,9 +106,10 @@ What checks print appears as it's printed, on the same stream. What can't be wri
 `| head` or on a full disk, is dropped, and changes no verdict or exit code.
 
 A reader that's slow, or has stopped, doesn't hold up a check. Up to 256 MiB of each stream is kept
-for it, and past that the oldest is dropped. A finished command exits once its reader has taken
-nothing for a second. A shell named `flip-output`, which uses `tail` and `cat`, then passes on the
-rest, and stays for as long as anything that a check left running may print.
+for it, and past that the oldest is dropped, with no mark where it was. A finished command exits
+once its reader has taken nothing for a second. A shell named `flip-output`, which uses `tail` and
+`cat`, then passes on the rest, and stays for as long as anything that a check left running may
+print.
 
 ### Limits
 | Limit | What you can do |
