@@ -20,8 +20,9 @@ pub data Release {
 
 pub type History {
   pub readonly releases: List<Release> = [],
-  // True from when the live release is rejected until the link is back on a proven one, and that
-  // has been checked.
+  // True from when the site starts going back until the link is on a proven release that has been
+  // checked, or there turns out to be none. It starts when a live or tried release is rejected, or
+  // when recovery finds that the link or its folder has gone.
   pub readonly is_going_back: Bool = false,
 }
   claim every index, release in @releases { release.number == index + 1 }

@@ -3,8 +3,9 @@ import cli
 import io
 import json
 import ./checks { Phase }
-import ./deploy { Outcome }
+import ./deploy
 import ./history { History }
+import ./outcome { Outcome }
 import ./output { Output, say }
 import ./plan { Plan, Request, foretell }
 import ./prune
@@ -12,6 +13,7 @@ import ./relay { Relay }
 import ./site { LockedSite, Site }
 import ./snapshot { Snapshot }
 import ./status
+import ./steps
 
 // A release is tried, and then proven, only when its own checks for that step have just passed.
 claim before History.mark_tried(_, number) { has_just_passed(:before, number) }
@@ -95,7 +97,7 @@ claim before json.encode<History>(now) {
 claim before Site.flip(_, number) {
   is_trial_saved(number)
     or is_going_back_saved()
-    or (deploy.start_going_back failed _ and deploy.judge(phase: :after) returned :failed(_))
+    or (steps.start_going_back failed _ and steps.judge(phase: :after) returned :failed(_))
 }
 
 // Going back is only finished after the checks that follow the flip.
