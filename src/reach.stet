@@ -1,20 +1,12 @@
 // Finds the folders that a site's shared paths, and its releases in use, depend on.
 //
 // A link anywhere in those may lead into an old release, directly or by way of other links and
-// folders. Folders are known by device and inode, so it doesn't matter how a path is spelled.
-import file_details
+// folders.
 import file_trees
 import io
 import system
 import ./history { Number }
-
-// Linux follows no more links than this in one path, so a longer chain reaches nothing.
-pub const max_links = 40
-
-// No link is followed beyond this. What's there differs for each process, and much of it is closed.
-const proc_folder = "/proc"
-
-type Identity = (Int, Int)
+import ./route { End, Identity }
 
 pub type Reach {
   passed: Set<Identity> = Set(),  // Every folder that a link goes through or into.
@@ -26,15 +18,13 @@ pub type Reach {
 pub fn Reach.find(site: Path) -> Reach {
   top = io.real_path(site)
   var reach = Reach {}, waiting = List<Text>()
-  if reach.follow("{top}/shared") is some(shared) { waiting.push(shared) }
+  if reach.follow("{top}/shared") is :folder(shared) { waiting.push(shared) }
 
   while waiting.pop() is some(folder) {
-    if folder == proc_folder { continue }
-
     // This saves searching the whole machine after a link to /.
     if io.is_within(site, system.any_path(folder)) { return Reach { has_whole_site: true } }
     for link in reach.search(folder) {
-      if reach.follow(link) is some(linked) { waiting.push(linked) }
+      if reach.follow(link) is :folder(linked) { waiting.push(linked) }
     }
   }
 
@@ -50,8 +40,8 @@ pub fn Reach.add_releases(edit self, site: Path, numbers: [Number]) {
   var waiting = numbers.map(number => "{top}/releases/{number}")
   while waiting.pop() is some(folder) {
     for link in @search(folder) {
-      end = @follow(link) catch io.Error { reason: :denied | :invalid, .. } { none }
-      if end is some(linked) and linked.starts_with("{top}/releases/") { waiting.push(linked) }
+      end = @follow(link) catch io.Error { reason: :denied | :invalid, .. } { :no_folder }
+      if end is :folder(linked) and linked.starts_with("{top}/releases/") { waiting.push(linked) }
     }
   }
 }
@@ -67,11 +57,6 @@ pub fn Reach.touches(self, folder: Path) -> Bool {
   })
 
   is_touched
-}
-
-pub fn leads_into_proc(folder: Path, path: Str) -> Bool {
-  var reach = Reach {}
-  reach.follow("{io.real_path(folder)}/{path}") == proc_folder
 }
 
 // Notes the folders in a tree that hasn't been searched yet, and returns the paths of its links.
@@ -95,45 +80,11 @@ fn Reach.search(edit self, folder: Str) -> List<Text> {
   links
 }
 
-// Resolves an absolute path one name at a time, as the kernel does, and notes each folder on the
-// way. A real path wouldn't do, since it hides a release that only holds a link in the chain.
-// Returns where it ends, if that's a folder. A path that enters /proc ends there.
-fn Reach.follow(edit self, path: Str) -> Text? {
-  var folder = "", names = names_last_first(path), link_count = 0
-  while names.pop() is some(name) {
-    if name == ".." {
-      folder = folder.cut_last('/').0
-      continue
-    }
-
-    if folder.is_empty() and name == "proc" { return proc_folder }
-    next = system.any_path("{folder}/{name}")
-    found = try io.stat_no_follow(next)
-    match found.kind {
-      :folder => {
-        @passed.add((found.device, found.inode))
-        folder.add("/{name}")
-      }
-      :link => {
-        link_count += 1
-        if link_count > max_links { return none }
-        target = system.decode_file_name(file_details.link_target(next))
-        if target.starts_with("/") { folder.clear() }
-        names.append(names_last_first(target))
-      }
-      else => return none
-    }
-  }
-
-  if folder.is_empty() { "/" } else { folder }
-}
-
-pub fn names_last_first(path: Str) -> List<Text> {
-  path.split('/').filter(name => name is not "" | ".").map(name => Text(name)).reversed()
-}
+// Notes each folder on the way along an absolute path.
+fn Reach.follow(edit self, path: Str) -> End { route.resolve(path, folder => @passed.add(folder)) }
 
 fn identity_of_folder(entry: file_trees.WalkEntry) -> Identity? {
   if entry.event is not :found(:folder) { return none }
   found = try file_trees.metadata_of(entry)
-  (found.device, found.inode)
+  Identity { device: found.device, inode: found.inode }
 }

@@ -6,7 +6,7 @@ import system
 import ./config { SharedPath }
 import ./copying
 import ./history { Number }
-import ./reach { leads_into_proc, max_links, names_last_first }
+import ./route { waypoints }
 
 // A missing path isn't made, since it may be a secret that nobody has written yet, or a disk that
 // isn't mounted.
@@ -25,7 +25,7 @@ pub fn require_all(site: Path, paths: [SharedPath]) {
 pub fn is_connected(site: Path, number: Number, path: SharedPath) -> Bool {
   own = system.any_path("{site}/releases/{number}/{path}")
   kept = system.any_path("{site}/shared/{path}")
-  if route(site, "releases/{number}/{path}").has_any(route(site, "shared/{path}")) {
+  if waypoints(site, "releases/{number}/{path}").has_any(waypoints(site, "shared/{path}")) {
     return look_at(own) is not none and look_at(kept) is not none
   }
 
@@ -38,32 +38,6 @@ pub fn is_connected(site: Path, number: Number, path: SharedPath) -> Bool {
 // shared file that was a link.
 fn look_at(path: Path) -> io.Stat? {
   io.stat(path) catch io.Error { reason: :denied, .. } { io.stat(path) }
-}
-
-// A point on the way to a file: a folder, and the names that are still to be looked up from there.
-data Waypoint { device: Int, inode: Int, names: List<Text> }
-
-// Follows a path in the site one name at a time, for as far as it can be followed.
-fn route(site: Path, path: Str) -> Set<Waypoint> {
-  var waypoints = Set<Waypoint>(), folder = "{site}", names = names_last_first(path), link_count = 0
-  while link_count <= max_links and names.last() is some(name) {
-    found = (io.stat(system.any_path("{folder}/")) catch _ { none }) else break
-    waypoints.add(Waypoint { device: found.device, inode: found.inode, names: copy names })
-
-    next = "{folder}/{name}"
-    _ = names.pop()
-    link = file_details.link_target(system.any_path(next)) catch _ {
-      folder = next  // If it's a link that couldn't be read, the kernel follows it.
-      continue
-    }
-
-    link_count += 1
-    target = system.decode_file_name(link)
-    if target.starts_with("/") { folder.clear() }
-    names.append(names_last_first(target))
-  }
-
-  waypoints
 }
 
 // Replaces whatever the build has at `path`. No link in the build is followed on the way there.
@@ -89,7 +63,7 @@ pub fn sync_link(release: io.Folder, path: SharedPath) {
 // Whether `path` leads to files in the release itself, as when the release is older than that
 // setting, or something replaced its link. What was saved there has no other copy.
 pub fn is_kept_in(release: Path, path: SharedPath) -> Bool {
-  if leads_into_proc(release, path) { return false }
+  if route.resolve("{io.real_path(release)}/{path}", _ => {}) is :in_proc { return false }
   end = system.any_path("{release}/{path}")
   found = look_at(end) else return false
   io.is_within(end, release) and (found.kind != :folder or not io.list_names(end).is_empty())
