@@ -4,6 +4,7 @@ import io
 import system
 import ./config { Config }
 import ./history { Number }
+import ./layout { release_path }
 import ./output { Output }
 
 pub type Phase = before | after  // The flip.
@@ -36,9 +37,8 @@ pub fn run<E>(
     options.folder is some(started_in) and identical(started_in, promised_folder(site, number))
   }
 
-  folder: Path = "{site}/releases/{number}"
   options = exec.Start {
-    folder: folder.any_links(),
+    folder: release_path(site, number).any_links(),
     output: :conn(Output.stdout()),
     error: :conn(Output.stderr()),
     // A check may restart the application, which then has to keep running. But a check that times

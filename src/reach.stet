@@ -6,6 +6,7 @@ import file_trees
 import io
 import system
 import ./history { Number }
+import ./layout { link_name, release_folder, releases_folder }
 import ./route { End, Identity }
 
 pub type Reach {
@@ -35,13 +36,15 @@ pub fn Reach.find(site: Path) -> Reach {
 // only folders in releases are searched, and a link is followed only as far as this user can go.
 pub fn Reach.add_releases(edit self, site: Path, numbers: [Number]) {
   top = io.real_path(site)
-  _ = @follow("{top}/current")
+  _ = @follow("{top}/{link_name}")
 
-  var waiting = numbers.map(number => "{top}/releases/{number}")
+  var waiting = numbers.map(number => "{top}/{release_folder(number)}")
   while waiting.pop() is some(folder) {
     for link in @search(folder) {
       end = @follow(link) catch io.Error { reason: :denied | :invalid, .. } { :no_folder }
-      if end is :folder(linked) and linked.starts_with("{top}/releases/") { waiting.push(linked) }
+      if end is :folder(linked) and linked.starts_with("{top}/{releases_folder}/") {
+        waiting.push(linked)
+      }
     }
   }
 }

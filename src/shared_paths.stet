@@ -6,6 +6,7 @@ import system
 import ./config { SharedPath }
 import ./copying
 import ./history { Number }
+import ./layout { release_folder }
 import ./route { waypoints }
 
 // A missing path isn't made, since it may be a secret that nobody has written yet, or a disk that
@@ -23,9 +24,10 @@ pub fn require_all(site: Path, paths: [SharedPath]) {
 // A save may put a new file there at any moment, so two looks can find different files at the same
 // place. But two routes that meet end at the same file, whichever that is by now.
 pub fn is_connected(site: Path, number: Number, path: SharedPath) -> Bool {
-  own = system.any_path("{site}/releases/{number}/{path}")
+  in_release = "{release_folder(number)}/{path}"
+  own = system.any_path("{site}/{in_release}")
   kept = system.any_path("{site}/shared/{path}")
-  if waypoints(site, "releases/{number}/{path}").has_any(waypoints(site, "shared/{path}")) {
+  if waypoints(site, in_release).has_any(waypoints(site, "shared/{path}")) {
     return look_at(own) is not none and look_at(kept) is not none
   }
 

@@ -1,13 +1,4 @@
-// The folder that a team deploys to:
-//
-//     flip.json           the team's settings
-//     current -> releases/7
-//     releases/7/         a complete release
-//     shared/             what releases link to, such as uploads
-//     .flip/history.json
-//     .flip/incoming/     the release that's being copied
-//     .flip/next          the link that's about to replace current
-//     .flip/trash-3/      a release that's being removed
+// A site that this run has locked, and each change that can be made to it.
 import error
 import file_details
 import file_trees
@@ -18,16 +9,14 @@ import ./checks { Phase, Verdict }
 import ./config { Config, SharedPath }
 import ./copying
 import ./history { History, Number, Replaced }
+import ./layout {
+  history_file, incoming_folder, link_name, old_trash_folder, release_folder, release_path,
+  releases_folder, trash_prefix,
+}
 import ./output { say }
 import ./reach { Reach }
 import ./shared_paths
 import ./snapshot { Snapshot }
-
-const link_name = "current"
-const history_file = ".flip/history.json"
-const incoming_folder = ".flip/incoming"
-const trash_prefix = ".flip/trash-"
-const old_trash_folder = ".flip/trash"  // An earlier version may have left this.
 
 // This is long enough to outlast a `status`. A run doesn't queue behind another deploy, since the
 // site would no longer be as its operator last saw it.
@@ -38,8 +27,6 @@ pub type LockedSite { found: Snapshot, config: Config, path: Path, top: io.Folde
 
 // A site that this run alone may change.
 pub type Site { pub readonly config: Config, path: Path, top: io.Folder, lock: io.Lock }
-
-fn release_folder(number: Number) -> Text { "releases/{number}" }
 
 pub fn LockedSite.open(path: Path) -> LockedSite {
   // There's no LockedSite without a lock that nobody shares, and getting one makes nothing.
@@ -70,7 +57,7 @@ pub fn Site.open(take locked: LockedSite) -> Site {
 
   // A run that was killed may have renamed something without syncing it. This run is about to rely
   // on what it sees, so that has to survive a power cut.
-  for folder in [".flip", "releases"] {
+  for folder in [".flip", releases_folder] {
     top.make_folders(folder)
     top.sync(folder)
   }
@@ -221,14 +208,14 @@ pub fn Site.find_reach(self, in_use: [Number]) -> Reach {
 }
 
 pub fn Site.is_reached(self, reach: Reach, number: Number) -> Bool {
-  is_reached = reach.touches("{@path}/releases/{number}")
+  is_reached = reach.touches(release_path(@path, number))
   require_in_place(@top, @path)
   is_reached
 }
 
 // Returns a shared path whose files are in this release, and not in shared/.
 pub fn Site.find_unshared(self, number: Number) -> SharedPath? {
-  release: Path = "{@path}/releases/{number}"
+  release = release_path(@path, number)
   found = @config.shared.first_where(path => shared_paths.is_kept_in(release, path))
   require_in_place(@top, @path)
   found
@@ -241,7 +228,7 @@ pub fn Site.discard(self, number: Number) {
   // Nothing is made or written, so this works on a full disk.
   claim never uses files except [make_folders_writable, io.Folder.rename]
 
-  make_folders_writable("{@path}/releases/{number}")
+  make_folders_writable(release_path(@path, number))
   @top.rename(release_folder(number), "{trash_prefix}{number}")
 }
 
@@ -321,7 +308,7 @@ fn read_snapshot(top: io.Folder, path: Path) -> Snapshot {
 
 // A loop of links leads nowhere. After any other failure, the release may still be there.
 fn leads_to_folder(path: Path, number: Number) -> Bool {
-  release = system.any_path("{path}/releases/{number}")
+  release = system.any_path("{path}/{release_folder(number)}")
   (io.stat(release) catch io.Error { reason: :invalid, .. } { none })?.kind == :folder
 }
 
@@ -347,7 +334,7 @@ fn read_history(top: io.Folder) -> History {
 }
 
 fn release_folder_names(top: io.Folder) -> Set<Text> {
-  entries = top.list("releases") catch io.Error { reason: :missing, .. } { return Set() }
+  entries = top.list(releases_folder) catch io.Error { reason: :missing, .. } { return Set() }
   Set.of(entries.filter(entry => entry.stat.kind == :folder).map(entry => entry.name))
 }
 
@@ -357,7 +344,7 @@ fn linked_number(path: Path, target: Str) -> Number? {
   number = try Number.of(try name.to_int())
   if target == release_folder(number) { return number }
 
-  if leads_to(path, target, "{path}/releases/{number}") { number } else { none }
+  if leads_to(path, target, release_path(path, number)) { number } else { none }
 }
 
 fn leads_to(site: Path, target: Str, release: Path) -> Bool {
