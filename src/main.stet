@@ -9,6 +9,7 @@ import ./outcome { Outcome }
 import ./output { Output, say }
 import ./plan { Plan, Request, foretell }
 import ./prune
+import ./reading
 import ./relay { Relay }
 import ./site { LockedSite, Site }
 import ./snapshot { Snapshot }
@@ -67,7 +68,7 @@ claim before Site.flip(_, number) {
 
 // A history that's saved has every release and every rejection of the one that was just read.
 claim before json.encode<History>(now) {
-  last site.read_history returned was
+  last reading.read_history returned was
     and now.releases.size >= was.releases.size
     and every index, release in was.releases {
       if release.state == :rejected { now.releases[index].state == :rejected }
@@ -76,7 +77,7 @@ claim before json.encode<History>(now) {
 
 // Only `mark_proven` makes a release proven, so its rules above can't be bypassed.
 claim before json.encode<History>(now) {
-  last site.read_history returned was and every release in now.releases {
+  last reading.read_history returned was and every release in now.releases {
     if release.state == :proven and was.state_of(release.number) != :proven {
       last History.mark_proven(_, marked) returned _ and marked == release.number
     }
@@ -85,7 +86,7 @@ claim before json.encode<History>(now) {
 
 // Only `mark_tried` makes a release tried.
 claim before json.encode<History>(now) {
-  last site.read_history returned was and every release in now.releases {
+  last reading.read_history returned was and every release in now.releases {
     if release.state == :tried and was.state_of(release.number) != :tried {
       last History.mark_tried(_, marked) returned _ and marked == release.number
     }
@@ -311,7 +312,7 @@ fn report_rejected_live(snapshot: Snapshot, otherwise: Outcome) -> Outcome {
 
 fn show_status(path: Path) {
   is_busy = site.is_busy(path)
-  snapshot = site.read_first_snapshot(io.Folder.open_to_read(path), path)
+  snapshot = reading.read_first_snapshot(io.Folder.open_to_read(path), path)
   relay.write_or_drop(:output, status.describe(snapshot, is_busy))
 }
 
