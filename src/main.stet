@@ -218,19 +218,44 @@ Options is cli.Cli { site as "SITE", action as "COMMAND" }
 Rollback is cli.Cli { to as "--to N", reason as "--reason TEXT" }
 Reject is cli.Cli { reason as "--reason TEXT" }
 
-fn change(take locked: LockedSite, action: Action) -> Outcome {
+// What a command line asks for.
+type Job = status | dry_run(Request) | change(Change)
+type Change = deploy(build: cli.File) | request(Request, reason: Text) | recover | prune
+
+fn Action.job(self) -> Job {
+  match self {
+    :deploy(build) => :change(:deploy(build))
+    :rollback(options) => request_job(options.request(), options.reason, options.dry_run)
+    :reject(numbers, options) => {
+      request_job(:reject(Set.of(numbers)), options.reason, options.dry_run)
+    }
+    :recover => :change(:recover)
+    :prune => :change(:prune)
+    :status => :status
+  }
+}
+
+fn Rollback.request(self) -> Request {
+  if @to is some(target) { :rollback_to(target) } else { :rollback }
+}
+
+fn request_job(take request: Request, reason: Str, is_dry_run: Bool) -> Job {
+  if is_dry_run { :dry_run(request) } else { :change(:request(request, reason)) }
+}
+
+fn make_change(take locked: LockedSite, change: Change) -> Outcome {
   // These only report success if the live release wasn't rejected when they last looked, which
   // was after any rejection of their own.
   claim if succeeds
       and result == :done
-      and action is :recover | :prune | :reject(_, _) | :rollback(Rollback { to: some(_), .. }) {
+      and change is :recover | :prune | :request(:reject(_) | :rollback_to(_), _) {
     last Site.snapshot returned seen
       and (if seen.live is some(live) { seen.history.state_of(live) != :rejected })
       and (after History.reject(_, _, _) returned _ { Site.snapshot returned _ })
   }
 
   // These only report success with no release live if the site has no link and no proven release.
-  claim if succeeds and result == :done and action is :recover | :prune {
+  claim if succeeds and result == :done and change is :recover | :prune {
     last Site.snapshot returned seen
       and (seen.live is not none
         or (not seen.has_link
@@ -241,20 +266,16 @@ fn change(take locked: LockedSite, action: Action) -> Outcome {
   claim never uses Stdout
   claim never uses Log
 
-  match action {
+  match change {
     :deploy(build) => deploy_and_prune(Site.open(locked), build.path())
-    :rollback(options) => match options.to {
-      some(target) => back_out(locked, :rollback_to(target), options.reason)
-      none => deploy.roll_back(Site.open(locked), options.reason)
-    }
-    :reject(numbers, options) => back_out(locked, :reject(Set.of(numbers)), options.reason)
-    :recover => recover(Site.open(locked))
+    :request(:rollback, reason) => deploy.roll_back(Site.open(locked), reason)
+    :request(request, reason) => plan_and_back_out(locked, request, reason)
+    :recover => recover_and_report(Site.open(locked))
     :prune => recover_and_prune(Site.open(locked))
-    :status => :done  // It changes nothing.
   }
 }
 
-fn back_out(take locked: LockedSite, request: Request, reason: Str) -> Outcome {
+fn plan_and_back_out(take locked: LockedSite, request: Request, reason: Str) -> Outcome {
   // A request that's refused changes nothing, and no request prunes.
   claim before Site.open(_) { Plan.new returned _ }
   claim never uses prune.prune
@@ -267,7 +288,7 @@ fn back_out(take locked: LockedSite, request: Request, reason: Str) -> Outcome {
   report_rejected_live(snapshot, outcome)
 }
 
-fn recover(opened: Site) -> Outcome { report_health(opened, deploy.recover(opened)) }
+fn recover_and_report(opened: Site) -> Outcome { report_health(opened, deploy.recover(opened)) }
 
 fn deploy_and_prune(opened: Site, build: Path) -> Outcome {
   outcome = deploy.deploy(opened, build)
@@ -316,17 +337,6 @@ fn show_status(path: Path) {
   relay.write_or_drop(:output, status.describe(snapshot, is_busy))
 }
 
-fn Action.dry_run_request(self) -> Request? {
-  match self {
-    :rollback(options) if options.dry_run => match options.to {
-      some(target) => :rollback_to(target)
-      none => :rollback
-    }
-    :reject(numbers, options) if options.dry_run => :reject(Set.of(numbers))
-    else => none
-  }
-}
-
 // It takes the lock, to be refused as the real request would be, but doesn't hold it for a slow
 // reader.
 fn show_dry_run(path: Path, request: Request) {
@@ -341,21 +351,30 @@ fn run(path: Path, action: Action) -> u8 {
     Site.open never called
   }
 
-  if action is :status {
-    show_status(path)
-    return 0
+  // Each command that `make_change` has claims about gets there as the change that they name.
+  claim before make_change(_, change) {
+    match action {
+      :recover => change is :recover
+      :prune => change is :prune
+      :reject(_, _) => change is :request(:reject(_), _)
+      :rollback(Rollback { to: some(_), .. }) => change is :request(:rollback_to(_), _)
+      else => true
+    }
   }
 
-  if action.dry_run_request() is some(request) {
-    show_dry_run(path, request)
-    return 0
+  match action.job() {
+    :status => show_status(path)
+    :dry_run(request) => show_dry_run(path, request)
+    :change(change) => {
+      return output.with_pipes(pipes => with Output = pipes { change_and_report(path, change) })
+    }
   }
 
-  output.with_pipes(pipes => with Output = pipes { change_and_report(path, action) })
+  0
 }
 
-fn change_and_report(path: Path, action: Action) -> u8 {
-  outcome = change(LockedSite.open(path), action) catch e {
+fn change_and_report(path: Path, change: Change) -> u8 {
+  outcome = make_change(LockedSite.open(path), change) catch e {
     say("{e}")
     return 2
   }
