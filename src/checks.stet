@@ -12,9 +12,9 @@ pub type Phase = before | after  // The flip.
 pub type Verdict = passed | failed(reason: Text)
 
 // Runs the phase's checks in order, in the release's folder, and stops at the first that fails.
-// `confirm_site` fails if `site` no longer leads to the folder that the checks are about.
+// `confirm_site` fails if `site_path` no longer leads to the folder that the checks are about.
 pub fn run<E>(
-  site: Path,
+  site_path: Path,
   config: Config,
   phase: Phase,
   number: Number,
@@ -34,18 +34,18 @@ pub fn run<E>(
 
   // Every check runs in this release's folder.
   claim before run_line(_, options, _) {
-    options.folder is some(started_in) and identical(started_in, promised_folder(site, number))
+    options.folder is some(started_in) and identical(started_in, promised_folder(site_path, number))
   }
 
   options = exec.Start {
-    folder: release_path(site, number).any_links(),
+    folder: release_path(site_path, number).any_links(),
     output: :conn(Output.stdout()),
     error: :conn(Output.stderr()),
     // A check may restart the application, which then has to keep running. But a check that times
     // out, or is running when this program is killed, ends along with all that it started.
     group: :tree_until_exit,
     env: [
-      exec.Variable { name: "FLIP_SITE", value: io.real_path(site) },
+      exec.Variable { name: "FLIP_SITE", value: io.real_path(site_path) },
       exec.Variable { name: "FLIP_RELEASE", value: "{number}" },
     ],
   }
@@ -94,7 +94,7 @@ fn describe(status: exec.ExitStatus) -> Text {
 }
 
 // Only the claim on `run` uses this. It would be a spec function, but those can't spell a Path.
-fn promised_folder(site: Path, number: Number) -> Path {
-  folder: Path = "{site}/releases/{number}"
+fn promised_folder(site_path: Path, number: Number) -> Path {
+  folder: Path = "{site_path}/releases/{number}"
   folder.any_links()
 }

@@ -38,8 +38,8 @@ fn has_overlap(paths: [SharedPath]) -> Bool {
 fn parse(text: [u8]) -> Config { json.decode_strict<Config>(text) }
 
 // The file has to be there, so that a mistyped folder is never taken for a site.
-pub fn load(site: Path) -> Config {
-  path: Path = "{site}/flip.json"
+pub fn load(site_path: Path) -> Config {
+  path: Path = "{site_path}/flip.json"
   parse(io.read(path)) catch json.Error(e) { fail error.other("{path}: {e}") }
 }
 

@@ -281,38 +281,38 @@ fn plan_and_back_out(take locked: LockedSite, request: Request, reason: Str) -> 
   claim never uses prune.prune
 
   plan = Plan(locked.snapshot(), request)
-  opened = Site.open(locked)
-  outcome = deploy.back_out(opened, plan, reason)
-  snapshot = opened.snapshot()
+  site = Site.open(locked)
+  outcome = deploy.back_out(site, plan, reason)
+  snapshot = site.snapshot()
   if snapshot.rollback_target() is none { say("the site has no rollback target") }
   report_rejected_live(snapshot, outcome)
 }
 
-fn recover_and_report(opened: Site) -> Outcome { report_health(opened, deploy.recover(opened)) }
+fn recover_and_report(site: Site) -> Outcome { report_health(site, deploy.recover(site)) }
 
-fn deploy_and_prune(opened: Site, build: Path) -> Outcome {
-  outcome = deploy.deploy(opened, build)
+fn deploy_and_prune(site: Site, build: Path) -> Outcome {
+  outcome = deploy.deploy(site, build)
   if outcome == :done {
     // The deploy has worked, so its exit code mustn't say otherwise.
-    prune.prune(opened) catch e { say("pruning is unfinished: {e}") }
+    prune.prune(site) catch e { say("pruning is unfinished: {e}") }
   }
 
   outcome
 }
 
-fn recover_and_prune(opened: Site) -> Outcome {
-  outcome = deploy.recover(opened)
-  prune.prune(opened) catch e {
-    _ = report_health(opened, outcome)
+fn recover_and_prune(site: Site) -> Outcome {
+  outcome = deploy.recover(site)
+  prune.prune(site) catch e {
+    _ = report_health(site, outcome)
     fail e
   }
 
-  report_health(opened, outcome)
+  report_health(site, outcome)
 }
 
 // Recovery does nothing for a site with no proven release to go to, so someone has to be told.
-fn report_health(opened: Site, otherwise: Outcome) -> Outcome {
-  snapshot = opened.snapshot()
+fn report_health(site: Site, otherwise: Outcome) -> Outcome {
+  snapshot = site.snapshot()
   if snapshot.is_down() {
     say("no release is live")
     return :unhealthy
@@ -331,20 +331,20 @@ fn report_rejected_live(snapshot: Snapshot, otherwise: Outcome) -> Outcome {
   otherwise
 }
 
-fn show_status(path: Path) {
-  is_busy = site.is_busy(path)
-  snapshot = reading.read_first_snapshot(io.Folder.open_to_read(path), path)
+fn show_status(site_path: Path) {
+  is_busy = site.is_busy(site_path)
+  snapshot = reading.read_first_snapshot(io.Folder.open_to_read(site_path), site_path)
   relay.write_or_drop(:output, status.describe(snapshot, is_busy))
 }
 
 // It takes the lock, to be refused as the real request would be, but doesn't hold it for a slow
 // reader.
-fn show_dry_run(path: Path, request: Request) {
-  snapshot = LockedSite.open(path).snapshot()
+fn show_dry_run(site_path: Path, request: Request) {
+  snapshot = LockedSite.open(site_path).snapshot()
   relay.write_or_drop(:output, status.describe_forecast(foretell(snapshot, request)))
 }
 
-fn run(path: Path, action: Action) -> u8 {
+fn run(site_path: Path, action: Action) -> u8 {
   // Without a Site, a dry run can't change a file or run a check.
   claim if action is :rollback(Rollback { dry_run: true, .. })
       | :reject(_, Reject { dry_run: true, .. }) {
@@ -363,18 +363,20 @@ fn run(path: Path, action: Action) -> u8 {
   }
 
   match action.job() {
-    :status => show_status(path)
-    :dry_run(request) => show_dry_run(path, request)
+    :status => show_status(site_path)
+    :dry_run(request) => show_dry_run(site_path, request)
     :change(change) => {
-      return output.with_pipes(pipes => with Output = pipes { change_and_report(path, change) })
+      return output.with_pipes(pipes => with Output = pipes {
+        change_and_report(site_path, change)
+      })
     }
   }
 
   0
 }
 
-fn change_and_report(path: Path, change: Change) -> u8 {
-  outcome = make_change(LockedSite.open(path), change) catch e {
+fn change_and_report(site_path: Path, change: Change) -> u8 {
+  outcome = make_change(LockedSite.open(site_path), change) catch e {
     say("{e}")
     return 2
   }

@@ -16,14 +16,14 @@ pub type Reach {
 }
 
 // Fails if any part can't be read, since there may be a link in that part.
-pub fn Reach.find(site: Path) -> Reach {
-  top = io.real_path(site)
+pub fn Reach.find(site_path: Path) -> Reach {
+  top = io.real_path(site_path)
   var reach = Reach {}, waiting = List<Text>()
   if reach.follow("{top}/shared") is :folder(shared) { waiting.push(shared) }
 
   while waiting.pop() is some(folder) {
     // This saves searching the whole machine after a link to /.
-    if io.is_within(site, system.any_path(folder)) { return Reach { has_whole_site: true } }
+    if io.is_within(site_path, system.any_path(folder)) { return Reach { has_whole_site: true } }
     for link in reach.search(folder) {
       if reach.follow(link) is :folder(linked) { waiting.push(linked) }
     }
@@ -34,8 +34,8 @@ pub fn Reach.find(site: Path) -> Reach {
 
 // Adds what `current` and these releases lead to. A build may link to any part of the machine, so
 // only folders in releases are searched, and a link is followed only as far as this user can go.
-pub fn Reach.add_releases(edit self, site: Path, numbers: [Number]) {
-  top = io.real_path(site)
+pub fn Reach.add_releases(edit self, site_path: Path, numbers: [Number]) {
+  top = io.real_path(site_path)
   _ = @follow("{top}/{link_name}")
 
   var waiting = numbers.map(number => "{top}/{release_folder(number)}")

@@ -11,10 +11,10 @@ import ./route { waypoints }
 
 // A missing path isn't made, since it may be a secret that nobody has written yet, or a disk that
 // isn't mounted.
-pub fn require_all(site: Path, paths: [SharedPath]) {
+pub fn require_all(site_path: Path, paths: [SharedPath]) {
   for path in paths {
     // The operator may have linked it to anywhere.
-    kept = system.any_path("{site}/shared/{path}")
+    kept = system.any_path("{site_path}/shared/{path}")
     if look_at(kept) is none { fail error.other("{kept} doesn't exist, so make it first") }
   }
 }
@@ -23,11 +23,11 @@ pub fn require_all(site: Path, paths: [SharedPath]) {
 //
 // A save may put a new file there at any moment, so two looks can find different files at the same
 // place. But two routes that meet end at the same file, whichever that is by now.
-pub fn is_connected(site: Path, number: Number, path: SharedPath) -> Bool {
+pub fn is_connected(site_path: Path, number: Number, path: SharedPath) -> Bool {
   in_release = "{release_folder(number)}/{path}"
-  own = system.any_path("{site}/{in_release}")
-  kept = system.any_path("{site}/shared/{path}")
-  if waypoints(site, in_release).has_any(waypoints(site, "shared/{path}")) {
+  own = system.any_path("{site_path}/{in_release}")
+  kept = system.any_path("{site_path}/shared/{path}")
+  if waypoints(site_path, in_release).has_any(waypoints(site_path, "shared/{path}")) {
     return look_at(own) is not none and look_at(kept) is not none
   }
 

@@ -88,7 +88,7 @@ pub fn Site.install(self, number: Number) {
 
 pub fn Site.run_checks(self, phase: Phase, number: Number) -> Verdict {
   claim if succeeds and result is :passed {
-    checks.run(site: @path, config: @config, phase: phase, number: number) returned :passed
+    checks.run(site_path: @path, config: @config, phase: phase, number: number) returned :passed
   }
 
   checks.run(@path, @config, phase, number, () => require_in_place(@top, @path))
@@ -98,7 +98,7 @@ pub fn Site.run_checks(self, phase: Phase, number: Number) -> Verdict {
 pub fn Site.find_unconnected(self, number: Number) -> List<SharedPath> {
   claim if succeeds and result.is_empty() {
     every path in @config.shared {
-      shared_paths.is_connected(site: @path, number: number, path: path) returned true
+      shared_paths.is_connected(site_path: @path, number: number, path: path) returned true
     }
   }
 
