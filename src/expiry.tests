@@ -95,6 +95,14 @@ test "an expired release stays while shared/ or a release in use links to it" {
   })
 }
 
+test "an expired release stays while the live one or its target links to it, though those expired" {
+  with_expired(4, () => {
+    link = "site/releases/{each(3, 4)}/old"
+    make_link("../1/app", link)
+    expect prune() == "1 3 4" and read_through(link) == "1"
+  })
+}
+
 test "expired releases don't keep each other by their links" {
   with_expired(4, () => {
     make_link("../2/app", "site/releases/1/other")
