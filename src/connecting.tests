@@ -1,8 +1,8 @@
 import file_details
-import server/scenarios { kill, main_host, run_command, write_file }
+import server/scenarios { main_host, run_command, write_file }
 import ./helpers {
-  build, checks_run, deploy, live_version, make_folder, make_link, names_in, read_through,
-  remove_tree, roll_back, set_keep, start_until_check, states, with_site,
+  build, checks_run, deploy, kill_during, live_version, make_folder, make_link, names_in,
+  read_through, remove_tree, roll_back, set_keep, start_until_check, states, with_site,
 }
 
 with scenarios
@@ -98,8 +98,7 @@ test "a deploy goes on after a recovery that leaves a path unconnected" {
   with_site(() => {
     expect deploy("one") == 0 and deploy("two") == 0
     make_link("../lib", "site/releases/1/public/uploads")
-    _ = start_until_check("smoke", "site rollback")
-    kill()
+    kill_during("smoke", "site rollback")
     expect deploy("three") == 0 and states() == [:proven, :rejected, :proven]
   })
 }

@@ -2,12 +2,11 @@
 import exec { Script }
 import io
 import sim
-import server/scenarios {
-  check_concurrent, day, kill, main_host, move_clock, power_loss, run_command,
-}
+import server/scenarios { check_concurrent, day, main_host, move_clock, power_loss, run_command }
 import ./helpers {
-  build, checks_run, remove_tree, deploy, live_version, make_folder, make_link, set_keep, names_in,
-  read_through, rejections, states, version_in, start_until_check, with_releases, with_site,
+  build, checks_run, deploy, kill_during, live_version, make_folder, make_link, names_in,
+  read_through, rejections, remove_tree, set_keep, start_until_check, states, version_in,
+  with_releases, with_site,
 }
 
 with scenarios
@@ -95,8 +94,7 @@ test "whatever fails in a request, it rejects all or none, and repeating it fini
 test "whatever fails in a request after a killed deploy, repeating it finishes both" {
   set_time_limit(120s)
   with_releases(3, () => {
-    _ = start_until_check("smoke", "site deploy build")
-    kill()
+    kill_during("smoke", "site deploy build")
     if each(true, false) {
       make_link("releases/3", "site/current")
     } else {
@@ -114,8 +112,7 @@ test "whatever fails in rejecting releases that aren't live, the link stays" {
 test "whatever fails in rejecting a tried release that isn't live, the live one is checked" {
   set_time_limit(120s)
   with_releases(1, () => {
-    _ = start_until_check("smoke", "site deploy build")
-    kill()
+    kill_during("smoke", "site deploy build")
     make_link("releases/1", "site/current")
     count = checks_run().size
     first = simulate(() => run_command("site reject 2"))
@@ -143,8 +140,7 @@ test "whatever fails in recovering from a killed trial, the trial is finished" {
   with_site(() => {
     expect deploy("one") == 0
     build("two")
-    _ = start_until_check("smoke", "site deploy build")
-    kill()
+    kill_during("smoke", "site deploy build")
     exit_code = run_with_faults("site recover")
     expect live_version() == if states() == [:proven, :proven] { "two" } else { "one" }
     if exit_code == 0 { expect live_version() == "two" }
@@ -154,8 +150,7 @@ test "whatever fails in recovering from a killed trial, the trial is finished" {
 test "whatever fails in finishing a killed rollback, the site goes back no further" {
   with_site(() => {
     for version in ["one", "two", "three"] { expect deploy(version) == 0 }
-    _ = start_until_check("smoke", "site rollback")
-    kill()
+    kill_during("smoke", "site rollback")
     _ = run_with_faults("site {each("recover", "rollback")}")
     expect live_version() == "two" and states() == [:proven, :proven, :rejected]
   })

@@ -5,7 +5,7 @@ import io
 import json
 import system
 import server/scenarios {
-  HostProcess, main_host, read_file, run_command, start_command, wait, write_file,
+  HostProcess, kill, main_host, read_file, run_command, start_command, wait, write_file,
 }
 import ./history
 import ./main
@@ -100,6 +100,14 @@ pub fn start_until_check(line: Str, command: Str, exit_code: Int = 0) -> HostPro
   process
 }
 
+// Kills the command in the middle of this check, which leaves the site in need of recovery.
+pub fn kill_during(check: Str, command: Str) {
+  expect start_until_check(check, command).exit_code() is none
+  expect run_command("site status").stdout.contains("another run is changing this site")
+  kill()
+  expect run_command("site status").stdout.contains("needs recovery")
+}
+
 // Returns each check's line and how it was started, and leaves out the shells that pass on output.
 pub fn started_checks() -> List<(Text, exec.Start)> {
   var found = List<(Text, exec.Start)>()
@@ -151,6 +159,11 @@ pub fn visible(path: Str, depth: Int) -> List<Text> {
   }
 
   lines
+}
+
+// Leaves out the folder's own path, so that it can be compared with another.
+pub fn describe_folder(path: Str) -> List<Text> {
+  main_host().run_function(() => visible(path, 3).map(line => Text(line.trim_prefix(path))))
 }
 
 // Returns all that a command which changes nothing has to leave as it is.

@@ -1,9 +1,9 @@
 // Runs generated commands, kills and hand edits on both a site and a plain model of its rules.
 import exec { Script }
-import server/scenarios { day, kill, move_clock, run_command }
+import server/scenarios { day, move_clock, run_command }
 import ./helpers {
-  build, checks_run, fail_next, live_version, make_link, names_in, next_check, remove_tree,
-  set_keep, start_until_check, states, with_site,
+  build, checks_run, deploy, fail_next, kill_during, live_version, make_link, names_in, next_check,
+  remove_tree, set_keep, states, with_site,
 }
 import ./history { State }
 
@@ -240,11 +240,6 @@ fn request_both(edit model: Model, request: Request, is_killed: Bool) {
   expect result.exit_code == if model.states[live - 1] == :rejected { 3 } else { 0 }
   expect result.stderr.contains("no rollback target") == (model.target() is none)
   expect checks_run()[count..].join(", ") == if runs_check { "smoke {live}" } else { "" }
-}
-
-fn kill_during(check: Str, command: Str) {
-  expect start_until_check(check, command).exit_code() is none
-  kill()
 }
 
 fn deploy_both(edit model: Model, fate: Fate) {

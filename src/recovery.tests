@@ -1,21 +1,13 @@
 import exec { Script }
-import server/scenarios { kill, main_host, run_command, start_command, wait, write_file }
+import server/scenarios { main_host, run_command, write_file }
 import ./helpers {
-  build, checks_run, deploy, fail_next, live_version, make_link, move_and_link, names_in,
-  next_check, rejections, remove_tree, roll_back, set_keep, start_until_check, states, with_site,
+  build, checks_run, deploy, fail_next, kill_during, live_version, make_link, move_and_link,
+  names_in, next_check, rejections, remove_tree, roll_back, set_keep, start_until_check, states,
+  with_site,
 }
 import ./history { State }
 
 with scenarios
-
-fn kill_during(check: Str, command: Str) {
-  next_check(check, Script { steps: [:sleep(30s)] })
-  _ = start_command(command)
-  wait(10s)
-  expect run_command("site status").stdout.contains("another run is changing this site")
-  kill()
-  expect run_command("site status").stdout.contains("needs recovery")
-}
 
 fn kill_second_deploy_during(check: Str) {
   expect deploy("one") == 0

@@ -3,8 +3,8 @@ import io
 import sim
 import server/scenarios { main_host, run_command, write_file }
 import ./helpers {
-  build, checks_run, deploy, fail_next, make_link, roll_back, set_keep, start_until_check, states,
-  version_in, visible, with_site,
+  build, checks_run, deploy, describe_folder, fail_next, make_link, roll_back, set_keep,
+  start_until_check, states, version_in, with_site,
 }
 import ./history { State }
 
@@ -44,17 +44,13 @@ test "a failed trial doesn't go back by another site's history" {
   })
 }
 
-fn describe(site: Str) -> List<Text> {
-  main_host().run_function(() => visible(site, 3).map(line => Text(line.trim_prefix(site))))
-}
-
 test "whenever a site is replaced, a run changes one site, and by that site's own history" {
   set_time_limit(120s)
   with_two_sites(() => {
     (command, limit) = each(("deploy build", 550), ("rollback", 200), ("prune", 350))
     if command != "deploy build" { expect deploy("three") == 0 }
     if command == "prune" { make_link("releases/1", "site/current") }
-    was = (describe("site"), describe("other"))
+    was = (describe_folder("site"), describe_folder("other"))
     operation = each(1..=limit)
     (_, replaced) = sim.pause_at_file_operation(
       operation,
@@ -65,7 +61,7 @@ test "whenever a site is replaced, a run changes one site, and by that site's ow
     if replaced is none { return }
     expect operation < limit  // So no operation was left out.
 
-    expect describe("moved") == was.0 or describe("site") == was.1
+    expect describe_folder("moved") == was.0 or describe_folder("site") == was.1
     expect version_in("moved/current") != "two" and version_in("moved/releases/1") == "one"
   })
 }

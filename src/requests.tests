@@ -1,7 +1,7 @@
-import server/scenarios { CommandResult, kill, main_host, run_command, write_file }
+import server/scenarios { CommandResult, main_host, run_command, write_file }
 import ./helpers {
-  checks_run, deploy, describe_site, fail_next, live_version, make_link, names_in, read_through,
-  rejections, remove_tree, set_keep, start_until_check, states, with_releases,
+  checks_run, deploy, describe_site, fail_next, kill_during, live_version, make_link, names_in,
+  read_through, rejections, remove_tree, set_keep, start_until_check, states, with_releases,
 }
 
 with scenarios
@@ -11,11 +11,6 @@ fn run(command: Str) -> (Int, Text) {
   count = checks_run().size
   exit_code = run_command("site {command}").exit_code
   (exit_code, checks_run()[count..].join(", "))
-}
-
-fn kill_during(check: Str, command: Str) {
-  expect start_until_check(check, "site {command}").exit_code() is none
-  kill()
 }
 
 // Its dry run is refused in the same way.
@@ -65,7 +60,7 @@ test "a request says when no rollback target is left, and repeating it needs no 
 test "a refused reject names the releases at fault, and doesn't even recover" {
   with_releases(3, () => {
     remove_tree("site/releases/1")
-    kill_during(each("unit", "smoke"), "deploy build")
+    kill_during(each("unit", "smoke"), "site deploy build")
     expect_refused("reject 99 2 5 0 -1 99", "the history has no release -1, 0, 5, 99")
     expect_refused("reject 3 2", "rejecting 2, 3 would leave no proven release with a folder")
     remove_tree("site/releases")
@@ -90,14 +85,14 @@ test "reject connects and checks the release that it goes back to, as any rollba
 
 test "rejecting a release whose trial was killed doesn't run its checks" {
   with_releases(2, () => {
-    kill_during("smoke", "deploy build")
+    kill_during("smoke", "site deploy build")
     expect run("reject 3") == (0, "smoke 2") and rejections() == ["3 rejected by hand"]
   })
 }
 
 test "a trial that fails in recovery doesn't go back to a release that was named" {
   with_releases(2, () => {
-    kill_during("smoke", "deploy build")
+    kill_during("smoke", "site deploy build")
     fail_next("smoke")
     expect run("reject 2 --reason slow") == (1, "smoke 3, smoke 1")
     expect rejections() == ["2 slow", "3 the check `smoke` exited with 1 after the flip"]
@@ -113,10 +108,10 @@ test "a lost link isn't restored to a release that was named" {
 
 test "going back also ends a killed deploy that isn't live, with no second flip" {
   with_releases(3, () => {
-    kill_during(each("unit", "smoke"), "deploy build")
+    kill_during(each("unit", "smoke"), "site deploy build")
     make_link("releases/3", "site/current")
     is_killed = each(false, true)
-    if is_killed { kill_during("smoke", "reject 3") }
+    if is_killed { kill_during("smoke", "site reject 3") }
     expect run(if is_killed { "recover" } else { "reject 3" }) == (0, "smoke 2")
     expect rejections() == ["3 rejected by hand", "4 its deploy was interrupted"]
   })
@@ -124,7 +119,7 @@ test "going back also ends a killed deploy that isn't live, with no second flip"
 
 test "rejecting a deploy that was killed before it was tried leaves nothing to recover" {
   with_releases(2, () => {
-    kill_during("unit", "deploy build")
+    kill_during("unit", "site deploy build")
     expect run("reject 3") == (0, "") and rejections() == ["3 rejected by hand"]
   })
 }
@@ -132,7 +127,7 @@ test "rejecting a deploy that was killed before it was tried leaves nothing to r
 // Releases 1 and 2 are proven and 3 is tried, but the link is back on 2.
 fn with_abandoned_trial(scene: fn()) {
   with_releases(2, () => {
-    kill_during("smoke", "deploy build")
+    kill_during("smoke", "site deploy build")
     make_link("releases/2", "site/current")
     scene()
   })
@@ -164,7 +159,7 @@ test "rejecting a tried release goes back once, if the live one is named too or 
 test "rejecting a tried release takes the link off a rejected one, as recover does" {
   with_releases(2, () => {
     expect run("rollback").0 == 0
-    kill_during("smoke", "deploy build")
+    kill_during("smoke", "site deploy build")
     make_link("releases/2", "site/current")
     expect run(each("recover", "reject 3")) == (0, "smoke 1") and live_version() == "1"
   })
@@ -173,7 +168,7 @@ test "rejecting a tried release takes the link off a rejected one, as recover do
 test "the next run finishes a killed request that rejected a tried release" {
   with_abandoned_trial(() => {
     command = each("reject 3", "rollback --to 2")
-    kill_during("smoke", command)
+    kill_during("smoke", "site {command}")
     expect run(each(command, "recover", "rollback", "prune")) == (0, "smoke 2")
     expect live_version() == "2" and states() == [:proven, :proven, :rejected]
   })
@@ -193,7 +188,7 @@ test "rollback --to rejects every newer release, whatever its state, and checks 
   with_releases(5, () => {
     expect run("reject 4 --reason slow") == (0, "")
     remove_tree("site/releases/3")
-    kill_during(each("unit", "smoke"), "deploy build")
+    kill_during(each("unit", "smoke"), "site deploy build")
     if each(false, true) { remove_tree("site/current") }
     (option, reason) = each(("", "rolled back"), ("--reason bug", "bug"))
     expect run("rollback --to 2 {option}") == (0, "smoke 2") and run("rollback --to 2") == (0, "")
@@ -213,7 +208,7 @@ test "rollback --to rejects an older release that's live, but never its target" 
 
 test "rollback --to finishes a killed rollback, or goes on past it" {
   with_releases(3, () => {
-    kill_during("smoke", "rollback")
+    kill_during("smoke", "site rollback")
     target = each(1, 2)
     expect run("rollback --to {target}") == (0, "smoke {target}") and run("recover") == (0, "")
     expect live_version() == "{target}"
@@ -225,7 +220,7 @@ test "rollback --to is refused unless its target is proven and has a folder, bef
     expect run("reject 2") == (0, "")
     remove_tree("site/releases/1")
     (check, state) = each(("unit", "prepared"), ("smoke", "tried"))
-    kill_during(check, "deploy build")
+    kill_during(check, "site deploy build")
     expect_refused("rollback --to 1", "release 1 has no folder")
     expect_refused("rollback --to 2", "release 2 is rejected, and not proven")
     expect_refused("rollback --to 4", "release 4 is {state}, and not proven")
@@ -289,8 +284,8 @@ test "a dry run is refused while another run has the site, or the settings are w
 test "a dry run is refused while the site needs recovery" {
   with_releases(3, () => {
     match each("deploy", "rollback", "link") {
-      "deploy" => kill_during(each("unit", "smoke"), "deploy build")
-      "rollback" => kill_during("smoke", "rollback")
+      "deploy" => kill_during(each("unit", "smoke"), "site deploy build")
+      "rollback" => kill_during("smoke", "site rollback")
       else => remove_tree("site/current")
     }
 

@@ -1,10 +1,8 @@
 import exec { Script }
-import server/scenarios {
-  check_concurrent, kill, main_host, run_command, start_command, wait, write_file,
-}
+import server/scenarios { main_host, run_command, start_command, wait, write_file }
 import ./helpers {
-  build, deploy, fail_next, live_version, make_link, next_check, rejections, remove_tree, roll_back,
-  start_until_check, states, with_releases, with_site,
+  build, deploy, fail_next, kill_during, live_version, make_link, next_check, rejections,
+  remove_tree, roll_back, start_until_check, states, with_releases, with_site,
 }
 
 with scenarios
@@ -48,9 +46,7 @@ test "a rollback says so if its target fails the checks" {
 test "a rollback is refused while a deploy is running" {
   with_site(() => {
     expect deploy("one") == 0
-    next_check("smoke", Script { steps: [:sleep(30s)] })
-    process = start_command("site deploy build")
-    wait(10s)
+    process = start_until_check("smoke", "site deploy build")
     expect run_command("site rollback").stderr == "flip: another run is changing this site\n"
     expect process.wait_for_exit(1m) == 0 and states() == [:proven, :proven]
   })
@@ -117,8 +113,7 @@ test "a blank reason is refused" {
 test "what a rollback's recovery rejects gets recovery's reason" {
   with_site(() => {
     expect deploy("one") == 0 and deploy("two") == 0
-    _ = start_until_check("unit", "site deploy build")
-    kill()
+    kill_during("unit", "site deploy build")
     expect run_command("site rollback --reason slow").exit_code == 0
     expect rejections() == ["2 slow", "3 its deploy was interrupted"]
   })
@@ -127,8 +122,7 @@ test "what a rollback's recovery rejects gets recovery's reason" {
 test "after a kill just before the flip, a rollback rejects only that release, with no target" {
   count = each(1, 2)
   with_releases(count, () => {
-    _ = start_until_check("smoke", "site deploy build")
-    kill()
+    kill_during("smoke", "site deploy build")
     make_link("releases/{count}", "site/current")  // This undoes the flip.
     expect roll_back() == 0 and live_version() == "{count}"
     expect rejections() == ["{count + 1} its deploy was interrupted"]

@@ -1,9 +1,9 @@
 // Crosses what may be at a shared path with each way for a release to become live.
 import system { FakeDisk }
-import server/scenarios { HostProcess, kill, main_host, run_command, start_command, write_file }
+import server/scenarios { HostProcess, kill, run_command, start_command, write_file }
 import ./helpers {
-  build, checks_run, deploy, fail_next, live_version, make_folder, make_link, remove_tree,
-  start_until_check, states, visible, with_site,
+  build, checks_run, deploy, describe_folder, fail_next, kill_during, live_version, make_folder,
+  make_link, remove_tree, start_until_check, states, with_site,
 }
 
 with scenarios
@@ -63,13 +63,9 @@ fn arrange(layout: Layout, number: Int) {
   }
 }
 
-fn describe(path: Str) -> List<Text> {
-  main_host().run_function(() => visible(path, 3).map(line => Text(line.trim_prefix(path))))
-}
-
 fn shows_shared_files() -> Bool {
-  kept = describe("site/shared/public/uploads")
-  not kept.is_empty() and describe("site/current/public/uploads") == kept
+  kept = describe_folder("site/shared/public/uploads")
+  not kept.is_empty() and describe_folder("site/current/public/uploads") == kept
 }
 
 type Stage = before_flip | after_flip | after_kill
@@ -122,8 +118,7 @@ fn go_back(cause: Cause, first: fn()) -> HostProcess {
       return process
     }
     :killed_trial | :abandoned_trial => {
-      _ = start_until_check("smoke", "site deploy build")
-      kill()
+      kill_during("smoke", "site deploy build")
       if cause == :killed_trial {
         fail_next("smoke")
       } else {
@@ -132,8 +127,7 @@ fn go_back(cause: Cause, first: fn()) -> HostProcess {
     }
     :killed_rollback => {
       expect deploy("two") == 0
-      _ = start_until_check("smoke", "site rollback")
-      kill()
+      kill_during("smoke", "site rollback")
     }
     :lost_link => remove_tree("site/current")
   }
@@ -149,14 +143,14 @@ test "going back shows the shared files or says why not, and only fills a vacant
     var outside = (List<Text>(), List<Text>()), release = List<Text>()
     process = go_back(cause, () => {
       arrange(layout, 1)
-      outside = (describe("outside"), describe("site/shared"))
-      release = describe("site/releases/1")
+      outside = (describe_folder("outside"), describe_folder("site/shared"))
+      release = describe_folder("site/releases/1")
     })
 
     exit_code = process.wait_for_exit(1m)
     expect live_version() == "one" and states()[0] == :proven and checks_run().last() == "smoke 1"
-    expect (describe("outside"), describe("site/shared")) == outside
-    if layout.standing != :vacant { expect describe("site/releases/1") == release }
+    expect (describe_folder("outside"), describe_folder("site/shared")) == outside
+    if layout.standing != :vacant { expect describe_folder("site/releases/1") == release }
 
     expect shows_shared_files() == (layout.standing != :cut)
     expect exit_code == if layout.standing == :cut { 3 } else { cause.exit_code }

@@ -1,7 +1,5 @@
 import exec { Script }
-import server/scenarios {
-  CommandResult, main_host, run_command, set_disk_fault, start_command, wait, write_file,
-}
+import server/scenarios { CommandResult, main_host, run_command, start_command, write_file }
 import ./helpers {
   build, checks_run, deploy, fail_next, live_version, make_link, next_check, read_through,
   remove_tree, start_until_check, started_checks, states, with_site,
@@ -70,9 +68,7 @@ test "a release isn't proven by checks that ran while another was live" {
   with_site(() => {
     expect deploy("one") == 0
     build("two")
-    next_check("smoke", Script { steps: [:sleep(30s)] })
-    process = start_command("site deploy build")
-    wait(10s)
+    process = start_until_check("smoke", "site deploy build")
     make_link("releases/1", "site/current")
     expect process.wait_for_exit(1m) == 1 and states() == [:proven, :rejected]
   })
@@ -82,9 +78,7 @@ test "a bad release doesn't stay live because the disk is full" {
   with_site(() => {
     expect deploy("one") == 0
     build("two")
-    next_check("smoke", Script { code: 1, steps: [:sleep(30s)] })
-    process = start_command("site deploy build")
-    wait(10s)
+    process = start_until_check("smoke", "site deploy build", exit_code: 1)
     expect live_version() == "two"
     main_host().edit_disk(disk => disk.free_bytes = 0)
     expect process.wait_for_exit(1m) == 2 and live_version() == "one"
@@ -96,9 +90,7 @@ test "a history that's replaced during a deploy stops it before the flip" {
     expect deploy("one") == 0
     backup = read_through("site/.flip/history.json") else panic("it was saved")
     build("two")
-    next_check("unit", Script { code: each(0, 1), steps: [:sleep(30s)] })
-    process = start_command("site deploy build")
-    wait(10s)
+    process = start_until_check("unit", "site deploy build", exit_code: each(0, 1))
     write_file("site/.flip/history.json", each(backup, `{"releases":[],"is_going_back":false}`))
     expect process.wait_for_exit(1m) == 2 and live_version() == "one"
     expect process.stderr().contains("something else changed the history of release 2")
