@@ -2,7 +2,8 @@ import file_details
 import server/scenarios { main_host, run_command, write_file }
 import ./helpers {
   build, checks_run, deploy, kill_during, live_version, make_folder, make_link, names_in,
-  read_through, remove_tree, roll_back, set_keep, start_until_check, states, with_site,
+  read_through, remove_tree, roll_back, set_keep, start_until_check, states, with_releases,
+  with_site,
 }
 
 with scenarios
@@ -20,9 +21,7 @@ test "a release whose shared path is cut before the flip never goes live" {
 }
 
 test "a release whose shared path is cut after the flip is replaced by the last proven one" {
-  with_site(() => {
-    expect deploy("one") == 0
-    build("two")
+  with_releases(1, () => {
     process = start_until_check("smoke", "site deploy build")
     remove_tree("site/releases/2/public/uploads")
     expect process.wait_for_exit(1m) == 1 and process.stderr().contains("public/uploads")
@@ -42,12 +41,11 @@ test "a rollback connects a release that's older than the setting" {
 }
 
 test "a rollback says so if the shared folder has gone, and doesn't make it" {
-  with_site(() => {
-    expect deploy("one") == 0 and deploy("two") == 0
+  with_releases(2, () => {
     remove_tree("site/shared/public/uploads")
     result = run_command("site rollback")
     expect result.exit_code == 3 and result.stderr.contains("public/uploads")
-    expect live_version() == "one" and states() == [:proven, :rejected]
+    expect live_version() == "1" and states() == [:proven, :rejected]
     expect names_in("site/shared/public") == []
   })
 }
@@ -74,18 +72,16 @@ test "a rollback keeps the release's own files at its shared paths, and names ea
 }
 
 test "a path that can't be connected doesn't stop a rollback" {
-  with_site(() => {
-    for version in ["one", "two", "three"] { expect deploy(version) == 0 }
+  with_releases(3, () => {
     remove_tree("site/releases/2/public/uploads")
     main_host().run_function(() => file_details.chmod("site/releases/2/public", 0o555))
-    expect roll_back() == 3 and live_version() == "two"
+    expect roll_back() == 3 and live_version() == "2"
     expect states() == [:proven, :proven, :rejected]
   })
 }
 
 test "on the way back, a path is connected before the checks and tested after them" {
-  with_site(() => {
-    expect deploy("one") == 0 and deploy("two") == 0
+  with_releases(2, () => {
     remove_tree("site/releases/1/public/uploads")
     process = start_until_check("smoke", "site rollback", exit_code: each(0, 1))
     expect read_through("site/current/public/uploads/cat.png") == "cat"
@@ -95,10 +91,9 @@ test "on the way back, a path is connected before the checks and tested after th
 }
 
 test "a deploy goes on after a recovery that leaves a path unconnected" {
-  with_site(() => {
-    expect deploy("one") == 0 and deploy("two") == 0
+  with_releases(2, () => {
     make_link("../lib", "site/releases/1/public/uploads")
     kill_during("smoke", "site rollback")
-    expect deploy("three") == 0 and states() == [:proven, :rejected, :proven]
+    expect deploy("3") == 0 and states() == [:proven, :rejected, :proven]
   })
 }

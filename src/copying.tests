@@ -1,6 +1,6 @@
 import sim
 import server/scenarios { CommandResult, main_host, run_command, wait, write_file }
-import ./helpers { build, deploy, read_through, states, with_site }
+import ./helpers { build, read_through, states, with_releases, with_site }
 
 with scenarios
 
@@ -43,8 +43,7 @@ fn deploy_beside_rewrite(operation: Int, was: Str, now: Str) -> CommandResult {
 }
 
 test "a file that changes while it's read stops the deploy, and is never deployed half changed" {
-  with_site(() => {
-    expect deploy("one") == 0
+  with_releases(1, () => {
     was = "a".repeat(300_000)  // This takes more than one read.
     now = "b".repeat(was.size)
     var refusal_count = 0, operation = 0

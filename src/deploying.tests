@@ -1,7 +1,8 @@
 import file_details
 import server/scenarios { main_host, run_command, write_file }
 import ./helpers {
-  build, deploy, live_version, make_link, names_in, read_through, version_in, with_site,
+  build, deploy, live_version, make_link, names_in, read_through, version_in, with_releases,
+  with_site,
 }
 
 with scenarios
@@ -31,14 +32,13 @@ test "a release keeps the build's permissions, times and links" {
 }
 
 test "a build that can't be copied changes nothing" {
-  with_site(() => {
-    expect deploy("one") == 0
+  with_releases(1, () => {
     main_host().run_function(() => file_details.make_pipe("build/pipe", 0o600))
 
     // The last two hold the folder that they'd be copied into.
     source = each("build", "missing", "build/app", "site", ".")
     expect run_command("site deploy {source}").exit_code == 2
-    expect live_version() == "one" and names_in("site/releases") == ["1"]
+    expect live_version() == "1" and names_in("site/releases") == ["1"]
     expect names_in("site/.flip") == ["history.json"]
   })
 }
@@ -52,10 +52,9 @@ test "a folder that the history doesn't know is never replaced" {
 }
 
 test "every release sees the same shared folder, whatever the build has there" {
-  with_site(() => {
-    expect deploy("one") == 0
+  with_releases(1, () => {
     write_file("build/public/uploads/sample.png", "sample")
-    expect deploy("two") == 0
+    expect deploy("2") == 0
     for number in 1..=2 {
       expect names_in("site/releases/{number}/public/uploads") == ["cat.png"]
     }

@@ -1,7 +1,7 @@
 import server/scenarios { CommandResult, day, move_clock, read_file, run_command, write_file }
 import ./helpers {
-  deploy, fail_next, live_version, make_link, names_in, read_through, remove_tree, roll_back,
-  set_keep, with_releases,
+  add_releases, deploy, fail_next, live_version, make_link, names_in, read_through, remove_tree,
+  roll_back, set_keep, with_releases,
 }
 
 with scenarios
@@ -85,7 +85,7 @@ test "a release with a time in the future hasn't expired" {
 test "an expired release stays while shared/ or a release in use links to it" {
   with_releases(1, () => {
     move_clock(31 * day)
-    for number in 2..=4 { expect deploy("{number}") == 0 }
+    add_releases(3)
     set_keep(5, max_age_days: 30)
     link = "site/{each("shared", "releases/2", "releases/3", "releases/4")}/old"
     make_link("/here/site/releases/1/app", link)

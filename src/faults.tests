@@ -4,8 +4,8 @@ import io
 import sim
 import server/scenarios { check_concurrent, day, main_host, move_clock, power_loss, run_command }
 import ./helpers {
-  build, checks_run, deploy, kill_during, live_version, make_folder, make_link, names_in,
-  read_through, rejections, remove_tree, set_keep, start_until_check, states, version_in,
+  add_releases, build, checks_run, deploy, kill_during, live_version, make_folder, make_link,
+  names_in, read_through, rejections, remove_tree, set_keep, start_until_check, states, version_in,
   with_releases, with_site,
 }
 
@@ -32,36 +32,32 @@ fn expect_whole() {
 }
 
 test "whatever fails in a deploy, the site ends on a whole, proven release" {
-  with_site(() => {
-    expect deploy("one") == 0
-    build("two")
+  with_releases(1, () => {
     exit_code = run_with_faults("site deploy build")
-    expect live_version() == if states() == [:proven, :proven] { "two" } else { "one" }
-    if exit_code == 0 { expect live_version() == "two" }
-    expect deploy("three") == 0 and live_version() == "three"
+    expect live_version() == if states() == [:proven, :proven] { "2" } else { "1" }
+    if exit_code == 0 { expect live_version() == "2" }
+    expect deploy("3") == 0 and live_version() == "3"
   })
 }
 
 test "whatever fails in the deploy of a bad release, the site ends on the good one" {
-  with_site(() => {
-    expect deploy("one") == 0
+  with_releases(1, () => {
     build("bad")
     Exec.register("/bin/sh", Script { code: 1 }, ["smoke"])
     expect simulate(() => run_command("site deploy build")).exit_code != 0
     expect_whole()
     expect run_command("site recover").exit_code is 0 | 3
-    expect live_version() == "one" and states().count(state => state != :rejected) == 1
+    expect live_version() == "1" and states().count(state => state != :rejected) == 1
   })
 }
 
 test "whatever fails in a rollback, the site goes back one release or none" {
-  with_site(() => {
-    for version in ["one", "two", "three"] { expect deploy(version) == 0 }
+  with_releases(3, () => {
     exit_code = run_with_faults("site rollback")
-    if exit_code != 0 and live_version() == "three" {
+    if exit_code != 0 and live_version() == "3" {
       expect states() == [:proven, :proven, :proven]
     } else {
-      expect live_version() == "two" and states() == [:proven, :proven, :rejected]
+      expect live_version() == "2" and states() == [:proven, :proven, :rejected]
     }
   })
 }
@@ -124,41 +120,36 @@ test "whatever fails in rejecting a tried release that isn't live, the live one 
 }
 
 test "whatever fails in connecting on the way back, the link lasts or a run has named the path" {
-  with_site(() => {
-    expect deploy("one") == 0 and deploy("two") == 0
+  with_releases(2, () => {
     remove_tree("site/releases/1/public")
     if each(false, true) { make_folder("site/releases/1/public/uploads") }
     said = simulate(() => run_command("site rollback")).stderr + run_command("site recover").stderr
     power_loss()
-    expect live_version() == if states() == [:proven, :rejected] { "one" } else { "two" }
+    expect live_version() == if states() == [:proven, :rejected] { "1" } else { "2" }
     expect read_through("site/current/public/uploads/cat.png") == "cat"
       or said.contains("can't connect")
   })
 }
 
 test "whatever fails in recovering from a killed trial, the trial is finished" {
-  with_site(() => {
-    expect deploy("one") == 0
-    build("two")
+  with_releases(1, () => {
     kill_during("smoke", "site deploy build")
     exit_code = run_with_faults("site recover")
-    expect live_version() == if states() == [:proven, :proven] { "two" } else { "one" }
-    if exit_code == 0 { expect live_version() == "two" }
+    expect live_version() == if states() == [:proven, :proven] { "2" } else { "1" }
+    if exit_code == 0 { expect live_version() == "2" }
   })
 }
 
 test "whatever fails in finishing a killed rollback, the site goes back no further" {
-  with_site(() => {
-    for version in ["one", "two", "three"] { expect deploy(version) == 0 }
+  with_releases(3, () => {
     kill_during("smoke", "site rollback")
     _ = run_with_faults("site {each("recover", "rollback")}")
-    expect live_version() == "two" and states() == [:proven, :proven, :rejected]
+    expect live_version() == "2" and states() == [:proven, :proven, :rejected]
   })
 }
 
 test "whatever fails in restoring a lost link, the checks run once it's back" {
-  with_site(() => {
-    expect deploy("one") == 0 and deploy("two") == 0
+  with_releases(2, () => {
     remove_tree("site/current")
     count = checks_run().size
     first = simulate(() => run_command("site recover"))
@@ -167,14 +158,13 @@ test "whatever fails in restoring a lost link, the checks run once it's back" {
     // A check that can't be started has failed, and isn't tried again.
     expect checks_run()[count..].has("smoke 2")
       or (first.exit_code == 3 and first.stderr.contains("`smoke` couldn't be run"))
-    expect live_version() == "two" and states() == [:proven, :proven]
+    expect live_version() == "2" and states() == [:proven, :proven]
   })
 }
 
 test "whatever fails in pruning, every release is whole or gone" {
   set_time_limit(120s)
-  with_site(() => {
-    for version in ["one", "two", "three", "four", "five"] { expect deploy(version) == 0 }
+  with_releases(5, () => {
     make_link("../releases/2/lib", "site/shared/old")
     set_keep(1)
     _ = run_with_faults("site prune")
@@ -188,7 +178,7 @@ test "whatever fails in pruning an expired release, it stays proven, and a young
   set_time_limit(120s)
   with_releases(1, () => {
     move_clock(31 * day)
-    for number in 2..=4 { expect deploy("{number}") == 0 }
+    add_releases(3)
     set_keep(5, max_age_days: 30)
     _ = run_with_faults("site prune")
     expect run_command("site prune").exit_code == 0 and names_in("site/releases") == ["2", "3", "4"]
@@ -203,8 +193,7 @@ table Command | line: Str {
 }
 
 test "two commands at once act as if one ran after the other" {
-  with_site(() => {
-    for version in ["one", "two", "three"] { expect deploy(version) == 0 }
+  with_releases(3, () => {
     set_keep(1)
     check_concurrent(each(Command.all).line, each(Command.all).line, reads: ["site status"], busy: [
       "another run",
@@ -256,9 +245,7 @@ test "two first deploys at once act as if one ran after the other" {
 }
 
 test "a run that's refused doesn't take a running trial for a killed one" {
-  with_site(() => {
-    expect deploy("one") == 0
-    build("two")
+  with_releases(1, () => {
     process = start_until_check(each("unit", "smoke"), "site deploy build")
     was = (live_version(), states(), checks_run())
     expect run_command("site {each("deploy build", "recover", "prune")}").exit_code == 2
@@ -268,15 +255,10 @@ test "a run that's refused doesn't take a running trial for a killed one" {
 }
 
 test "status works whenever a deploy overtakes it" {
-  with_site(() => {
-    expect deploy("one") == 0
+  with_releases(1, () => {
     operation = each(1..=30)
-    (status, deployed) = sim.pause_at_file_operation(
-      operation,
-      1m,
-      () => run_command("site status"),
-      _ => deploy("two"),
-    )
+    (status, deployed) =
+      sim.pause_at_file_operation(operation, 1m, () => run_command("site status"), _ => deploy("2"))
     if operation == 30 { expect deployed is none }  // So no operation was left out.
     expect status.exit_code == 0
   })

@@ -33,10 +33,16 @@ pub fn with_site(scene: fn()) {
 // Each release is proven, and its version is its number. The last is live.
 pub fn with_releases(count: Int, scene: fn()) {
   with_site(() => {
-    for number in 1..=count { expect deploy("{number}") == 0 }
+    add_releases(count)
     build("{count + 1}")
     scene()
   })
+}
+
+// Deploys this many more good releases, each with its number as its version.
+pub fn add_releases(count: Int) {
+  first = states().size + 1
+  for number in first..first + count { expect deploy("{number}") == 0 }
 }
 
 // Both files have the version, so that a test can tell a whole release from a part or a mixture.

@@ -1,19 +1,14 @@
 import file_details
 import server/scenarios { main_host, run_command, set_disk_fault, start_command, wait, write_file }
 import ./helpers {
-  build, deploy, fail_next, live_version, make_link, names_in, read_through, remove_tree, roll_back,
-  set_keep, version_in, with_site,
+  add_releases, build, deploy, fail_next, live_version, make_link, names_in, read_through,
+  remove_tree, roll_back, set_keep, version_in, with_releases, with_site,
 }
 
 with scenarios
 
-fn deploy_many(count: Int) {
-  for version in 1..=count { expect deploy("{version}") == 0 }
-}
-
 test "a deploy leaves the newest five proven releases, and the uploads" {
-  with_site(() => {
-    deploy_many(7)
+  with_releases(7, () => {
     expect names_in("site/releases") == ["3", "4", "5", "6", "7"]
     expect read_through("site/current/public/uploads/cat.png") == "cat"
     expect run_command("site status").stdout.count("[removed]") == 2
@@ -23,7 +18,7 @@ test "a deploy leaves the newest five proven releases, and the uploads" {
 test "a run of failed deploys doesn't push out the live release or its rollback target" {
   with_site(() => {
     set_keep(1)
-    deploy_many(3)
+    add_releases(3)
     for _ in 0..3 {
       fail_next("smoke")
       expect deploy("bad") == 1
@@ -38,9 +33,9 @@ test "a run of failed deploys doesn't push out the live release or its rollback 
 test "a release stays while a shared path reaches it" {
   with_site(() => {
     set_keep(1)
-    deploy_many(1)
+    add_releases(1)
     make_link("../../../releases/1/app", "site/shared/public/uploads/first")
-    deploy_many(3)
+    add_releases(3)
     expect names_in("site/releases") == ["1", "3", "4"]
     expect read_through("site/current/public/uploads/first") == "1"
 
@@ -54,7 +49,7 @@ test "nothing is pruned if part of shared/ can't be searched, but a deploy still
     set_keep(1)
     write_file("site/shared/private/key", "")
     main_host().run_function(() => file_details.chmod("site/shared/private", 0))
-    deploy_many(3)
+    add_releases(3)
     expect run_command("site prune").exit_code == 2 and names_in("site/releases").size == 3
   })
 }
@@ -62,22 +57,21 @@ test "nothing is pruned if part of shared/ can't be searched, but a deploy still
 test "a read-only release is pruned, and a folder that isn't a release is left" {
   with_site(() => {
     set_keep(1)
-    deploy_many(1)
+    add_releases(1)
     write_file("site/releases/backup/app", "")
     main_host().run_function(() => {
       file_details.chmod("site/releases/1/lib", 0o555)
       file_details.chmod("site/releases/1", 0o555)
     })
 
-    deploy_many(2)
+    add_releases(2)
     expect names_in("site/releases") == ["2", "3", "backup"]
     expect names_in("site/.flip") == ["history.json"]
   })
 }
 
 test "a release that can't be pruned doesn't hold up the others" {
-  with_site(() => {
-    deploy_many(4)
+  with_releases(4, () => {
     set_keep(1)
     write_file("site/.flip/trash-1/in_the_way", "")
     expect run_command("site prune").exit_code == 2 and names_in("site/releases") == ["1", "3", "4"]
@@ -85,8 +79,7 @@ test "a release that can't be pruned doesn't hold up the others" {
 }
 
 test "a release that's made live by hand during the search of shared/ isn't pruned" {
-  with_site(() => {
-    deploy_many(4)
+  with_releases(4, () => {
     set_keep(1)
     set_disk_fault(:stalled("site/shared/public"))
     process = start_command("site prune")
@@ -99,8 +92,7 @@ test "a release that's made live by hand during the search of shared/ isn't prun
 }
 
 test "a read that fails is never taken for a lost link or a missing release" {
-  with_site(() => {
-    deploy_many(3)
+  with_releases(3, () => {
     make_link("releases/1", "site/current")
     set_keep(1)
     passing_count = each(0..=400)
@@ -121,8 +113,7 @@ test "a read that fails is never taken for a lost link or a missing release" {
 }
 
 test "a release stays while a folder in it can't be listed" {
-  with_site(() => {
-    deploy_many(4)
+  with_releases(4, () => {
     set_keep(1)
     main_host().run_function(() => file_details.chmod("site/releases/1/lib", 0o300))
     expect run_command("site prune").exit_code == 2 and names_in("site/releases") == ["1", "3", "4"]
@@ -130,8 +121,7 @@ test "a release stays while a folder in it can't be listed" {
 }
 
 test "a release that's brought back keeps the folder that its links lead into" {
-  with_site(() => {
-    deploy_many(2)
+  with_releases(2, () => {
     make_link("/here/site/releases/2/lib", "site/releases/2/static")  // As a check might.
     expect roll_back() == 0
     expect run_command("site deploy site/releases/2").exit_code == 0
@@ -140,8 +130,7 @@ test "a release that's brought back keeps the folder that its links lead into" {
 }
 
 test "a release stays while the link is spelled through it" {
-  with_site(() => {
-    deploy_many(4)
+  with_releases(4, () => {
     set_keep(1)
     make_link("releases/1/../4", "site/current")
     expect run_command("site prune").exit_code == 0 and live_version() == "4"
@@ -157,7 +146,7 @@ test "a release's link to the site, or to what can't be read, doesn't stop pruni
     build("one")
     too_long = "x".repeat(300)
     make_link(each("/", "../..", "..", "/here/private", "/here/private/key", too_long), "build/out")
-    deploy_many(3)
+    add_releases(3)
     expect names_in("site/releases") == ["2", "3"]
   })
 }
@@ -165,19 +154,18 @@ test "a release's link to the site, or to what can't be read, doesn't stop pruni
 test "uploads aren't pruned with a release that was live before their path was shared" {
   with_site(() => {
     write_file("site/flip.json", "\{}")
-    deploy_many(1)
+    add_releases(1)
     set_keep(1)
     write_file("site/releases/1/public/uploads/dog.png", "dog")
     expect deploy("2") == 0 and roll_back() == 3
     expect read_through("site/current/public/uploads/dog.png") == "dog"
-    deploy_many(2)
+    add_releases(2)
     expect read_through("site/releases/1/public/uploads/dog.png") == "dog"
   })
 }
 
 test "a release stays until the files at its shared path have been moved out" {
-  with_site(() => {
-    deploy_many(3)
+  with_releases(3, () => {
     set_keep(1)
     remove_tree("site/releases/1/public/uploads")
     own = "site/releases/1/public/{each("uploads", "uploads/dog.png")}"
@@ -192,8 +180,7 @@ test "a release stays until the files at its shared path have been moved out" {
 }
 
 test "leftovers that can't be removed don't hold up the rest" {
-  with_site(() => {
-    deploy_many(1)
+  with_releases(1, () => {
     for name in ["incoming", "trash/7", "trash-8", "trash-9"] {
       write_file("site/.flip/{name}/app", "")
     }
@@ -205,8 +192,7 @@ test "leftovers that can't be removed don't hold up the rest" {
 }
 
 test "emptying the trash removes only the program's own leftovers" {
-  with_site(() => {
-    deploy_many(1)
+  with_releases(1, () => {
     others = [
       "incoming2", "trash-", "trash-+1", "trash--1", "trash-1.bak", "trash-old", "trash7",
       "trashcan",

@@ -2,8 +2,8 @@
 import system { FakeDisk }
 import server/scenarios { HostProcess, kill, run_command, start_command, write_file }
 import ./helpers {
-  build, checks_run, deploy, describe_folder, fail_next, kill_during, live_version, make_folder,
-  make_link, remove_tree, start_until_check, states, with_site,
+  checks_run, deploy, describe_folder, fail_next, kill_during, live_version, make_folder, make_link,
+  remove_tree, start_until_check, states, with_releases,
 }
 
 with scenarios
@@ -73,9 +73,7 @@ type Stage = before_flip | after_flip | after_kill
 test "a release is proven exactly if it shows the shared files" {
   layout = each(Layout.all)
   stage = each(Stage.all)
-  with_site(() => {
-    expect deploy("one") == 0
-    build("two")
+  with_releases(1, () => {
     check = if stage == :before_flip { "unit" } else { "smoke" }
     var process = start_until_check(check, "site deploy build")
     arrange(layout, 2)
@@ -90,7 +88,7 @@ test "a release is proven exactly if it shows the shared files" {
       return
     }
 
-    expect states() == [:proven, :rejected] and live_version() == "one"
+    expect states() == [:proven, :rejected] and live_version() == "1"
     expect run_command("site status").stdout.contains("public/uploads")
     expect checks_run().has("smoke 2") == (stage != :before_flip)
     expect exit_code == if layout == :shared_is_gone and stage != :before_flip { 3 } else { 1 }
@@ -106,12 +104,11 @@ table Cause       | command: Str   | exit_code: Int {
   lost_link       | "recover"      | 0
 }
 
-// Runs a command that goes back to release 1, and calls `first` before it gets that far.
+// On a site with one release, runs a command that goes back to it, and calls `first` before it gets
+// that far.
 fn go_back(cause: Cause, first: fn()) -> HostProcess {
-  expect deploy("one") == 0
-  build("two")
   match cause {
-    :rollback => expect deploy("two") == 0
+    :rollback => expect deploy("2") == 0
     :failed_trial => {
       process = start_until_check("smoke", "site {cause.command}", exit_code: 1)
       first()
@@ -126,7 +123,7 @@ fn go_back(cause: Cause, first: fn()) -> HostProcess {
       }
     }
     :killed_rollback => {
-      expect deploy("two") == 0
+      expect deploy("2") == 0
       kill_during("smoke", "site rollback")
     }
     :lost_link => remove_tree("site/current")
@@ -139,7 +136,7 @@ fn go_back(cause: Cause, first: fn()) -> HostProcess {
 test "going back shows the shared files or says why not, and only fills a vacant path" {
   layout = each(Layout.all)
   cause = each(Cause.all)
-  with_site(() => {
+  with_releases(1, () => {
     var outside = (List<Text>(), List<Text>()), release = List<Text>()
     process = go_back(cause, () => {
       arrange(layout, 1)
@@ -148,7 +145,7 @@ test "going back shows the shared files or says why not, and only fills a vacant
     })
 
     exit_code = process.wait_for_exit(1m)
-    expect live_version() == "one" and states()[0] == :proven and checks_run().last() == "smoke 1"
+    expect live_version() == "1" and states()[0] == :proven and checks_run().last() == "smoke 1"
     expect (describe_folder("outside"), describe_folder("site/shared")) == outside
     if layout.standing != :vacant { expect describe_folder("site/releases/1") == release }
 
