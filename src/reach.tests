@@ -1,5 +1,6 @@
 import file_details
 import system { FakeDisk }
+import ./generated_links { Link, lay_out, link }
 import ./helpers { visible }
 
 with Fs, Disk, FileInfo, FileControl = three_releases()
@@ -9,10 +10,6 @@ fn three_releases() -> FakeDisk {
   for number in 1..=3 { disk.files["site/releases/{number}/media/cat.png"] = [] }
   for folder in ["site/shared/uploads/deep", "disk"] { disk.files["{folder}/dog.png"] = [] }
   disk
-}
-
-fn link(at: Str, target: Str) {
-  file_details.make_symlink(system.any_path(target), system.any_path(at))
 }
 
 fn reached() -> List<Int> {
@@ -119,35 +116,17 @@ test "a read that fails never hides a release" {
   expect found == [1, 3] and passing_count > 0
 }
 
-// The folders that a generated link can be in, and the names that its target is made of.
-table Place | path: Str {
-  shared    | "site/shared"
-  uploads   | "site/shared/uploads"
-  disk      | "disk"
-  one       | "site/releases/1"
-  two       | "site/releases/2/media"
-  three     | "site/releases/3"
-}
-
-table Ending | path: Str {
-  folder     | ""
-  file       | "/cat.png"
-  first      | "/first"
-  second     | "/second"
-  parent     | "/.."
-  roundabout | "/first/../second"
-}
-
-data Link { place: Place, is_first: Bool, leads_to: Place, ending: Ending, is_absolute: Bool }
 type Links = List<Link> where it.size <= 10
 
 test "removing the releases that aren't reached changes nothing that shared/ shows" (links: Links) {
-  for made in links {
-    at = "{made.place.path}/{if made.is_first { "first" } else { "second" }}"
-    top = if made.is_absolute { "/here/" } else { "../".repeat(made.place.path.count("/") + 1) }
-    io.remove(system.any_path(at))
-    link(at, "{top}{made.leads_to.path}{made.ending.path}")
-  }
+  lay_out(links, "/here", [
+    "site/shared",
+    "site/shared/uploads",
+    "disk",
+    "site/releases/1",
+    "site/releases/2/media",
+    "site/releases/3",
+  ])
 
   before = visible("site/shared", 4)
   kept = reached()
