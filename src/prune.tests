@@ -1,3 +1,5 @@
+// Calls prune.stet directly on a fake disk, which is quick enough for generated links. Tests of
+// whole commands belong in pruning.tests.
 import exec { FakeExec, FakeStreams, Script, Scripts }
 import io
 import system { FakeDisk }

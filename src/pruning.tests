@@ -1,3 +1,5 @@
+// Runs whole commands that prune. Tests of `max_age_days` belong in expiry.tests, and those that
+// call prune.stet directly in prune.tests.
 import file_details
 import server/scenarios { main_host, run_command, set_disk_fault, start_command, wait, write_file }
 import ./helpers {
