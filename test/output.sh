@@ -1,17 +1,10 @@
 #!/bin/sh
 # Checks what becomes of the output of real checks, and of what they leave running.
 set -eu
+. "$(dirname "$0")/helpers.sh"
+patience=20
 
-eventually() {
-  for _ in $(seq 400); do
-    if "$@"; then return; fi
-    sleep 0.05
-  done
-  echo "never became true: $*"
-  exit 1
-}
-
-expect_file() { [ "$(xargs < "$1")" = "$2" ] || { echo "$1 has: $(cat "$1")"; exit 1; }; }
+expect_file() { [ "$(xargs < "$1")" = "$2" ] || fail "$1 has: $(cat "$1")"; }
 
 # Makes this shell line the check after the flip. It runs in this folder, and may `await FILE`.
 check() {

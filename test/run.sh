@@ -1,31 +1,15 @@
 #!/bin/sh
 # Runs the built program with a real shell, real links and real signals.
 set -eu
+. "$(dirname "$0")/helpers.sh"
 
-expect_exit() {
-  expected_code=$1
-  shift
-  code=0
-  "$PROGRAM" site "$@" > out 2>&1 || code=$?
-  [ "$code" = "$expected_code" ] || { echo "$*: exit code $code: $(cat out)"; exit 1; }
-}
-
-expect_live() { [ "$(cat site/current/version)" = "$1" ] || { echo "$1 isn't live"; exit 1; }; }
+expect_live() { [ "$(cat site/current/version)" = "$1" ] || fail "$1 isn't live"; }
 
 # Writes a build whose check after the flip runs this shell line.
 build() {
   echo "$1" > build/version
   printf '#!/bin/sh\n%s\n' "$2" > build/smoke
   chmod +x build/smoke
-}
-
-eventually() {
-  for _ in $(seq 200); do
-    if "$@"; then return; fi
-    sleep 0.05
-  done
-  echo "never became true: $*"
-  exit 1
 }
 
 is_running() { grep -qs '^State:.[^Z]' "/proc/$(cat "$1")/status"; }

@@ -2,6 +2,7 @@
 # Deploys and rolls back while a shared file is saved by a rename, as fast as that can be done. A
 # real disk gives a new file the inode of one that has just gone, which the simulated one doesn't.
 set -eu
+. "$(dirname "$0")/helpers.sh"
 
 mkdir -p build site/shared
 echo Hello > build/index.html
@@ -18,22 +19,18 @@ while True:
 ' &
 trap 'kill $!' EXIT
 
-expect_exit() {
-  expected_code=$1
-  shift
-  code=0
-  "$PROGRAM" site "$@" 2> log || code=$?
-  [ "$code" = "$expected_code" ] && ! grep -q unfinished log && return
-  echo "$*: exit code $code: $(cat log)"
-  exit 1
+# Pruning only warns if it can't finish, so the exit code wouldn't show that.
+expect_finished() {
+  expect_exit "$@"
+  if grep -q unfinished out; then fail "$*: $(cat out)"; fi
 }
 
 for _ in $(seq 100); do
-  expect_exit 0 deploy build
-  expect_exit 0 deploy build
-  expect_exit 0 rollback
+  expect_finished 0 deploy build
+  expect_finished 0 deploy build
+  expect_finished 0 rollback
 done
 
 echo '{"shared": ["state.json"], "checks_before": ["ln -sf ../../shared/other.json state.json"]}' \
   > site/flip.json
-for _ in $(seq 100); do expect_exit 1 deploy build; done
+for _ in $(seq 100); do expect_finished 1 deploy build; done
