@@ -1,12 +1,36 @@
 #!/bin/sh
-# Checks the exit code and the output when real checks cut a shared path or fail a first release,
-# when several releases are backed out, when releases expire, and when a site has been damaged.
+# Checks the exit code and the output of commands that run real checks. Each case has a new site,
+# and a name that's printed if it fails.
 set -eu
+. "$(dirname "$0")/helpers.sh"
 
-new_site() {
-  rm -rf build site
+trap '[ $? = 0 ] || echo "in the case: $case_name"' EXIT
+
+begin_case() {
+  case_name=$1
+  rm -rf build moved site
   mkdir -p build site/shared
   echo Hello > build/index.html
+}
+
+configure() { echo "$1" > site/flip.json; }
+
+# Takes a path in the site, and what the file there has.
+write_file() {
+  mkdir -p "$(dirname "site/$1")"
+  echo "$2" > "site/$1"
+}
+
+# Takes each release's state and day, as in proven:2012-03-01, and gives it a folder.
+write_history() {
+  number=0 entries=
+  for release; do
+    number=$((number + 1))
+    write_file "releases/$number/index.html" "$number"
+    entries="$entries{\"number\": $number, \"state\": \"${release%:*}\", \"source\": \"/build\",
+      \"prepared_at\": \"${release#*:}T09:00:00.000000Z\"},"
+  done
+  write_file .flip/history.json "{\"releases\": [${entries%,}], \"is_going_back\": false}"
 }
 
 # Takes the command, its exit code, its output with a comma after each line, and part of its errors.
@@ -17,43 +41,56 @@ expect() {
   if [ "$code" = "$2" ] && [ "$(tr '\n' , < out)" = "$3" ]; then
     if [ -n "$4" ]; then grep -qF "$4" err && return; else [ -s err ] || return 0; fi
   fi
-  echo "$1: exit code $code: $(cat out err)"
-  exit 1
+  fail "$1: exit code $code: $(cat out err)"
 }
 
-new_site
-mkdir site/shared/uploads
-echo meow > site/shared/uploads/cat
-echo '{"shared": ["uploads"], "checks_before": ["rm -rf uploads; mkdir uploads; echo checked"],
-  "checks_after": ["echo live"]}' > site/flip.json
-expect 'deploy build' 1 checked, uploads
+# These years follow the clock, so that the cases themselves don't expire.
+recent=$(($(date +%Y) - 1)) future=$(($(date +%Y) + 72))
 
-new_site
-echo '{"checks_after": ["echo live $FLIP_RELEASE"]}' > site/flip.json
-expect 'deploy build' 0 'live 1,' proven
-echo yes > build/cut
-mkdir -p site/shared/public/uploads
-echo meow > site/shared/public/uploads/cat
-echo '{"shared": ["public/uploads"], "checks_after": ["echo live $FLIP_RELEASE",
-  "cat public/uploads/cat", "test ! -e cut || rm public/uploads"]}' > site/flip.json
-expect 'deploy build' 1 'live 2,meow,live 1,meow,' public/uploads
+## Trials
 
-new_site
-echo old > build/.env
-echo '{"checks_after": ["cat .env"]}' > site/flip.json
-expect 'deploy build' 0 old, proven
-echo new > site/shared/.env
-echo '{"shared": [".env"], "checks_after": ["cat .env"]}' > site/flip.json
-expect 'deploy build' 0 new, proven
-expect rollback 3 old, .env
-
-new_site
-echo '{"checks_after": ["echo down; false"]}' > site/flip.json
+begin_case 'a first release that fails stays live, and recover says so'
+configure '{"checks_after": ["echo down; false"]}'
 expect 'deploy build' 3 down, 'no proven release'
 expect recover 3 '' rejected
 
-new_site
-echo '{"checks_after": ["echo restart $FLIP_RELEASE"], "keep": 7}' > site/flip.json
+## Shared paths
+
+begin_case 'a check cuts a shared path before the flip'
+write_file shared/uploads/cat meow
+configure '{"shared": ["uploads"], "checks_before": ["rm -rf uploads; mkdir uploads; echo checked"],
+  "checks_after": ["echo live"]}'
+expect 'deploy build' 1 checked, uploads
+
+begin_case 'a check cuts a shared path after the flip, and the older release gets connected'
+configure '{"checks_after": ["echo live $FLIP_RELEASE"]}'
+expect 'deploy build' 0 'live 1,' proven
+echo yes > build/cut
+write_file shared/public/uploads/cat meow
+configure '{"shared": ["public/uploads"], "checks_after": ["echo live $FLIP_RELEASE",
+  "cat public/uploads/cat", "test ! -e cut || rm public/uploads"]}'
+expect 'deploy build' 1 'live 2,meow,live 1,meow,' public/uploads
+
+begin_case 'a rollback leaves a file that the release has at a shared path'
+echo old > build/.env
+configure '{"checks_after": ["cat .env"]}'
+expect 'deploy build' 0 old, proven
+write_file shared/.env new
+configure '{"shared": [".env"], "checks_after": ["cat .env"]}'
+expect 'deploy build' 0 new, proven
+expect rollback 3 old, .env
+
+begin_case 'a save by a rename is fine in shared/, but cuts the path in the release'
+write_file shared/state.json old
+configure '{"shared": ["state.json"],
+  "checks_before": ["cd $FLIP_SITE/shared; echo saved > new; mv new state.json"],
+  "checks_after": ["cat state.json", "cp state.json new; mv new state.json"]}'
+expect 'deploy build' 3 saved, connected
+
+## Backing out
+
+begin_case 'several releases are backed out'
+configure '{"checks_after": ["echo restart $FLIP_RELEASE"], "keep": 7}'
 for number in $(seq 7); do expect 'deploy build' 0 "restart $number," proven; done
 rm -r site/current site/releases/2
 expect 'reject 7' 0 'restart 6,' hand
@@ -65,24 +102,10 @@ expect 'rollback --to 3' 0 '' ''
 expect 'reject 3 1' 2 '' proven
 expect 'reject 3 3' 0 'restart 1,' target
 
-# Takes each release's state and day, as in proven:2012-03-01, and gives it a folder.
-write_history() {
-  number=0 entries=
-  for release; do
-    number=$((number + 1))
-    mkdir -p site/.flip "site/releases/$number"
-    echo "$number" > "site/releases/$number/index.html"
-    entries="$entries{\"number\": $number, \"state\": \"${release%:*}\", \"source\": \"/build\",
-      \"prepared_at\": \"${release#*:}T09:00:00.000000Z\"},"
-  done
-  echo "{\"releases\": [${entries%,}], \"is_going_back\": false}" > site/.flip/history.json
-}
+## Pruning and expiry
 
-# These follow the clock, so that the cases themselves don't expire.
-recent=$(($(date +%Y) - 1)) future=$(($(date +%Y) + 72))
-
-new_site
-echo '{"checks_after": ["echo restart $FLIP_RELEASE"], "max_age_days": 3650}' > site/flip.json
+begin_case 'prune removes expired releases'
+configure '{"checks_after": ["echo restart $FLIP_RELEASE"], "max_age_days": 3650}'
 write_history proven:2012-03-01 proven:2013-03-01 \
   proven:$recent-10-01 proven:$recent-11-01 proven:$recent-12-01
 expect prune 0 'restart 5,' expired
@@ -93,19 +116,18 @@ expect status 0 "live: 5,rollback target: 4,,\
 2  proven    2013-03-01T09:00:00Z  /build  [removed],\
 1  proven    2012-03-01T09:00:00Z  /build  [removed]," ''
 
-new_site
-echo '{"checks_after": ["echo restart $FLIP_RELEASE"], "max_age_days": 3650}' > site/flip.json
+begin_case 'a deploy removes an expired release'
+configure '{"checks_after": ["echo restart $FLIP_RELEASE"], "max_age_days": 3650}'
 write_history proven:2012-03-01 proven:$recent-11-01 proven:$recent-12-01
 expect 'deploy build' 0 'restart 3,restart 4,' expired
 expect 'rollback --to 1' 2 '' folder
 
-new_site
-echo '{"max_age_days": 0}' > site/flip.json
+begin_case 'an age limit of 0 is refused'
+configure '{"max_age_days": 0}'
 expect prune 2 '' max_age_days
 
-new_site
-echo '{"checks_after": ["echo restart $FLIP_RELEASE"], "keep": 3,
-  "max_age_days": 1}' > site/flip.json
+begin_case 'releases from the future are only pruned by keep, and a tried one can be rejected'
+configure '{"checks_after": ["echo restart $FLIP_RELEASE"], "keep": 3, "max_age_days": 1}'
 four="proven:$future-01-01 proven:$future-02-01 proven:$future-03-01 proven:$future-04-01"
 write_history $four
 expect prune 0 'restart 4,' 'pruned release 1'
@@ -117,18 +139,12 @@ expect status 0 "live: 4,rollback target: 3,,\
 write_history $four tried:$future-05-01
 expect 'reject 5' 0 'restart 4,' hand
 
-new_site
-echo old > site/shared/state.json
-echo '{"shared": ["state.json"],
-  "checks_before": ["cd $FLIP_SITE/shared; echo saved > new; mv new state.json"],
-  "checks_after": ["cat state.json", "cp state.json new; mv new state.json"]}' > site/flip.json
-expect 'deploy build' 3 saved, connected
+## Damaged sites
 
-new_site
+begin_case 'a log that leads into /proc holds nothing up, but a moved live release is refused'
 mkdir site/shared/log
-echo '{"keep": 1, "shared": ["log"], "checks_after": ["echo restart $FLIP_RELEASE",
-  "ln -sfn /dev/stdout log/app.log; ln -sfn $FLIP_SITE/releases/1/index.html log/first.html"]}' \
-  > site/flip.json
+configure '{"keep": 1, "shared": ["log"], "checks_after": ["echo restart $FLIP_RELEASE",
+  "ln -sfn /dev/stdout log/app.log; ln -sfn $FLIP_SITE/releases/1/index.html log/first.html"]}'
 write_history proven:2026-12-01 proven:2026-12-02 proven:2026-12-03 proven:2026-12-04
 expect prune 0 'restart 4,' 'pruned release 2'
 expect status 0 "live: 4,rollback target: 3,,\
@@ -140,21 +156,21 @@ mv site/releases/4 moved
 ln -s ../../moved site/releases/4
 expect prune 2 '' releases/4
 expect status 2 '' releases/4
-[ "$(cat site/current/index.html)" = 4 ]
+[ "$(cat site/current/index.html)" = 4 ] || fail "release 4 isn't live"
 
-new_restarting_site() {
-  new_site
-  echo '{"checks_after": ["echo restart $FLIP_RELEASE"]}' > site/flip.json
-  write_history "$@"
-}
-
-new_restarting_site proven:2026-12-01
+begin_case 'the only proven release has gone'
+configure '{"checks_after": ["echo restart $FLIP_RELEASE"]}'
+write_history proven:2026-12-01
 rm -r site/releases
 expect recover 3 '' 'no release is live'
 
-new_restarting_site proven:2026-12-01 tried:2026-12-02
+begin_case 'a killed trial has lost the link'
+configure '{"checks_after": ["echo restart $FLIP_RELEASE"]}'
+write_history proven:2026-12-01 tried:2026-12-02
 expect recover 0 'restart 1,' 'rejecting release 2'
 
-new_restarting_site proven:2026-12-01 proven:2026-12-02 tried:2026-12-03
+begin_case 'a killed trial has lost the link and its folder'
+configure '{"checks_after": ["echo restart $FLIP_RELEASE"]}'
+write_history proven:2026-12-01 proven:2026-12-02 tried:2026-12-03
 rm -r site/releases/3
 expect 'deploy build' 0 'restart 2,restart 4,' 'rejecting release 3'
