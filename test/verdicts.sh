@@ -33,6 +33,22 @@ write_history() {
   write_file .flip/history.json "{\"releases\": [${entries%,}], \"is_going_back\": false}"
 }
 
+# Takes a day, and adds a release as a deploy that was killed in its trial would have left it.
+add_tried_release() {
+  number=$(python3 - "$1" <<'END'
+import json, pathlib, sys
+saved = pathlib.Path("site/.flip/history.json")
+history = json.loads(saved.read_text())
+number = len(history["releases"]) + 1
+history["releases"].append(
+    dict(number=number, state="tried", source="/build", prepared_at=sys.argv[1] + "T09:00:00Z"))
+saved.write_text(json.dumps(history))
+print(number)
+END
+  )
+  write_file "releases/$number/index.html" "$number"
+}
+
 # Takes the command, its exit code, its output with a comma after each line, and part of its errors.
 # If that part is empty, there mustn't be any.
 expect() {
@@ -43,6 +59,8 @@ expect() {
   fi
   fail "$1: exit code $code: $(cat out err)"
 }
+
+expect_releases() { [ "$(ls site/releases | xargs)" = "$1" ] || fail "left: $(ls site/releases)"; }
 
 # These years follow the clock, so that the cases themselves don't expire.
 recent=$(($(date +%Y) - 1)) future=$(($(date +%Y) + 72))
@@ -86,6 +104,13 @@ configure '{"shared": ["state.json"],
   "checks_before": ["cd $FLIP_SITE/shared; echo saved > new; mv new state.json"],
   "checks_after": ["cat state.json", "cp state.json new; mv new state.json"]}'
 expect 'deploy build' 3 saved, connected
+
+begin_case 'a path is connected by a link above it, which is spelled with ..'
+write_file shared/public/uploads/cat meow
+configure '{"shared": ["public/uploads"],
+  "checks_before": ["rm -r public; ln -s $FLIP_SITE/releases/../shared/public public"],
+  "checks_after": ["cat public/uploads/cat"]}'
+expect 'deploy build' 0 meow, proven
 
 ## Backing out
 
@@ -138,6 +163,41 @@ expect status 0 "live: 4,rollback target: 3,,\
 1  proven    $future-01-01T09:00:00Z  /build  [removed]," ''
 write_history $four tried:$future-05-01
 expect 'reject 5' 0 'restart 4,' hand
+
+begin_case 'a release with files of its own at a shared path is kept'
+configure '{"keep": 1, "shared": ["uploads"], "checks_after": ["cat uploads/cat"]}'
+write_history proven:2012-01-01 proven:2012-02-01 proven:2012-03-01 proven:2012-04-01
+write_file releases/1/uploads/dog woof
+write_file shared/uploads/cat meow
+expect prune 0 meow, 'keeping release 1, since it has files at uploads'
+expect_releases '1 3 4'
+[ "$(cat site/releases/1/uploads/dog)" = woof ] || fail 'the upload has changed'
+
+begin_case 'an expired target keeps what it links to, and each cause of going back restarts once'
+configure '{"max_age_days": 30,
+  "checks_after": ["echo restart $FLIP_RELEASE", "ln -s ../1/index.html ../3/old.html"]}'
+write_history proven:2012-01-01 proven:2012-02-01 proven:2012-03-01 proven:2012-04-01
+expect prune 0 'restart 4,' 'keeping release 1'
+first_three="\
+3  proven    2012-03-01T09:00:00Z  /build,\
+2  proven    2012-02-01T09:00:00Z  /build  [removed],\
+1  proven    2012-01-01T09:00:00Z  /build,"
+expect status 0 "live: 4,rollback target: 3,,\
+4  proven    2012-04-01T09:00:00Z  /build,$first_three" ''
+configure '{"checks_after": ["echo restart $FLIP_RELEASE"]}'
+add_tried_release 2012-05-01
+expect 'rollback --reason unused' 0 'restart 4,' 'rejecting release 5'
+configure '{"checks_after": ["echo restart $FLIP_RELEASE", "cat old.html"]}'
+add_tried_release 2012-06-01
+expect 'reject 4 --reason overcharges' 0 'restart 3,1,' 'rejecting release 6'
+expect status 0 "live: 3,rollback target: 1,,\
+6  rejected  2012-06-01T09:00:00Z  /build  (its deploy was interrupted),\
+5  rejected  2012-05-01T09:00:00Z  /build  (its deploy was interrupted),\
+4  rejected  2012-04-01T09:00:00Z  /build  (overcharges),$first_three" ''
+echo yes > build/slow
+configure '{"check_timeout_seconds": 2,
+  "checks_after": ["echo restart $FLIP_RELEASE", "test ! -e slow || sleep 8"]}'
+expect 'deploy build' 1 'restart 7,restart 3,' 'timed out'
 
 ## Damaged sites
 
