@@ -36,6 +36,8 @@ A *request* is a `rollback`, a `rollback --to` or a `reject`.
 - `status` doesn't read `flip.json`, so on a folder that isn't a site it shows `live: none`.
 - A second run, even a dry one, waits a second for the site and then gives up with 2. It doesn't
   queue.
+- A path to the site that goes through its own `current`, such as `site/current/../..`, only works
+  for `status`. Other commands say that access is denied, and exit with 2.
 - If the site's folder is moved or replaced during a run, the run stops with 2, as if it were
   killed.
 - If the live, proven release is moved and linked to during a run, that run takes it to be live
@@ -45,14 +47,16 @@ A *request* is a `rollback`, a `rollback --to` or a `reject`.
 ### The copy
 - A release keeps the build's links as they're written, its files' times, and its permissions,
   except that set-id and sticky bits are dropped and the owner gets every right to a folder. Its top
-  folder follows the umask.
+  folder follows the umask. A sparse file takes its full size.
 - A pipe, a socket or a device in the build stops the deploy. So does a file that changes while it's
   read, but a change before or after that isn't noticed.
 
 ### Checks and trials
 - Checks have no input and no terminal, so one that asks for a password fails. They print to pipes,
   so a program may leave out its colors, or keep its output in a buffer of its own.
-- A check that can't be started has failed. What a check leaves running when it exits keeps running.
+- A check that can't be started has failed. But if the runtime's own read of a check's exit status
+  fails, a failed check can count as passed. That has only been seen when `strace` forced it.
+- What a check leaves running when it exits keeps running.
 - What `checks_before` write in a release is synced before the flip. What checks write elsewhere, or
   after the flip, isn't.
 - A release fails its trial if the link doesn't name it when its checks end. A link that's moved
@@ -61,13 +65,16 @@ A *request* is a `rollback`, a `rollback --to` or a `reject`.
 
 ### Going back
 - Moving the link by hand rejects nothing, so after a move from 5 to 3, the next rollback or failed
-  deploy goes to 5.
+  deploy goes to 5. That rollback rejects 3.
 - A release whose folder has gone isn't live, even if the link names it. So `rollback --to` only
   rejects it if it's newer.
 - A proven release that fails `checks_after` when the site goes back to it stays proven and live, so
   that an outage elsewhere can't get every release rejected.
 - If a failed trial's rejection can't be saved, the link still goes back. A request that can't save
   its rejections doesn't move the link.
+- If the rollback target's folder can't be read, `rollback` rejects the live release, leaves it live
+  and exits with 2. So do `recover` and `deploy` after that. `rollback --to` an older one works.
+- If `--to` is given twice, only the last is used.
 - A dry run exits with 0 even if the real request would leave a rejected release live.
 - To bring back a rejected release, deploy its folder. It gets a new number and a new trial.
 
@@ -90,24 +97,30 @@ A *request* is a `rollback`, a `rollback --to` or a `reject`.
 
 ### Pruning
 - A release has files of its own at a shared path if it's older than that setting, or if a check or
-  the application replaced its link. Pruning says so and keeps it, until someone moves them out.
-- Pruning doesn't look for links in the rest of a release that's only kept for another's sake, or
-  for links into the program's own leftovers in `.flip/`. A link that's made or moved during a prune
-  may be missed.
+  the application replaced its link. Pruning says so and keeps it, until someone moves them out,
+  even if they're the same as the shared ones.
+- Pruning doesn't look for links in the rest of a release that's only kept for another's sake, so a
+  `rollback --to` that release may find them broken. Nor does it look for links into the program's
+  own leftovers in `.flip/`.
+- A link that's made or moved during a prune may be missed. Replacing one in `shared/` just then can
+  leave pruning unfinished.
 - Pruning reads the clock once, as it starts. A release's age includes the fraction of a second that
   `status` leaves out of its time. Until it's pruned, an expired release that's proven counts toward
   `keep`, and the site can go back to it.
 - When pruning can't finish, a deploy warns and still exits with 0. A `prune` exits with 2, even if
   it also says that the live release is rejected, or that none is live.
-- Nothing is pruned while a folder can't be read that `shared/` leads to, or that's in a release in
-  use.
+- Nothing is pruned while a folder can't be read that's in a release in use, or that `shared/` leads
+  to or through, such as a linked disk's `lost+found`. The same goes while a link in `shared/` has a
+  name of over 255 bytes in its target.
 - A release isn't pruned while a folder in it can't be listed, since a shared folder may be mounted
-  from there. The other releases are still pruned.
+  from there. Nor is one that has a loop of links at a shared path, or that the command is run from
+  inside. The other releases are still pruned, but pruning is unfinished.
 
 ### Output
 - `status`, `--help` and a dry run wait for a slow reader, and exit with 0 even if their output is
   lost.
 - What a check leaves running has to wait for a slow reader once the command has ended. If a write
-  then fails, the rest of its output is dropped.
+  then fails, the rest of its output is dropped. Unless it redirects its output, a reader such as
+  `| cat` doesn't end until it does.
 - If the shell that takes over the output can't be started, the command still goes ahead. Nothing
   is passed on after it ends, and what a check left running can then be killed by printing.

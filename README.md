@@ -118,6 +118,11 @@ print.
 | No list of a release's files is kept. A release that someone has edited or emptied is still a rollback target, and a file that leaves the build during the copy is left out. | Let the build finish first. Have your checks test the files, as with `sha256sum -c` on a list in the build. Remove a damaged release's whole folder, and a rollback skips it. |
 | A release's folder can't be a link. If `current` names a proven release that has a link to a folder in its place, every command, even `status`, names it, changes nothing and exits with 2. A link there that leads to no folder, or one in place of any other release, means that the release has gone. | Remove the link at `releases/N`, and move the folder back there. To give that release up instead, just remove that link, and run `recover`. To free room, move the whole site, or what's in `shared/`. |
 | Pruning follows a link into `/proc` no further. So one to `/dev/stdout`, `/dev/stderr` or `/etc/mtab` doesn't hold it up, but a release that's only reached through `/proc`, as by `/proc/1/root/...`, isn't kept. | Link to a release by a path that doesn't go through `/proc`. |
+| Pruning only protects a release's own files at a path that's in `shared` now. If you take a path out of that setting, a release that was kept for its files there can be pruned with them, without warning. | Move those files out before you change the setting. |
+| Pruning can't see the links on a linked disk that's away. So it can remove a release that one of them leads into. | Have the disk in place before you deploy or prune. |
+| Pruning doesn't search a folder outside the releases that a release links to, or `releases/` itself, as with `prev -> ..`. So it can remove a release whose files are only reached that way. | Link straight into the release that's needed, or put the link in `shared/`. |
+| A failed check's whole line is printed, and is saved in `.flip/history.json`, which anyone can read under the usual umask. | Keep secrets out of those lines. Have a check read them from a file or a variable. |
+| The copy keeps no file's group or ACL, even if `releases/` is set-gid. So the web server may lose its access, and the deployer's group may gain rights that the ACL gave to others. | Set the group or the ACL in `checks_before`. |
 | Checks have no default time limit, even during recovery. One that hangs holds up the site's next deploy too. | Set `check_timeout_seconds`. If a run is already stuck, stop it, set that, and run it again. After a killed trial, `rollback` also skips that release's checks. |
 
 NOTES.md has the finer rules.
