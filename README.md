@@ -1,13 +1,28 @@
 # flip
 
-A deploy command for Linux. It copies a built folder to a new release, connects shared paths such as
-uploads, runs your checks, flips the link `current`, and checks again. If that fails, it goes back
-to the newest proven release.
+flip is a deploy command for a small team whose application runs from a folder on a Linux machine.
+You point your web server at one link, called `current`. Each deploy copies your built folder to a
+new release, runs your checks, and flips that link to it in one step, so the link never names half a
+release. Files such as uploads live outside the releases, and are shared by all of them.
 
-Build it with `stet release -o out/flip`, and put `out` on your PATH.
+flip remembers which releases passed their checks while they were live, and calls those *proven*.
+If a new release fails, or you ask for a rollback, the site goes back to the newest proven one. If a
+run is killed, the next one finishes its work or goes back.
 
-## Using it
-A site is a folder with a `flip.json`. Point your web server at its `current`.
+## Getting started
+Build the program in this folder, and put it on your PATH. The first build takes several minutes,
+since it also runs the proofs and the tests.
+
+```sh
+stet release -o out/flip
+export PATH="$PWD/out:$PATH"
+```
+
+The examples below follow on from each other. Run them in order, in an empty folder.
+
+### Set up a site
+A site is a folder with a `flip.json`. This one shares a folder of uploads between its releases. It
+checks that a release has a page before the flip, and that the live page says Hello after it.
 
 ```sh
 mkdir -p site/shared/public/uploads build
@@ -20,13 +35,55 @@ cat > site/flip.json <<'END'
   "keep": 5
 }
 END
-
-echo 'Hello' > build/index.html;       flip site deploy build  # Release 1 is proven.
-echo 'Oops' > build/index.html;        flip site deploy build  # 2 is rejected, and 1 is live again.
-echo 'Hello again' > build/index.html; flip site deploy build  # 3 is proven.
-flip site rollback                                             # 3 is rejected, and 1 is live.
-flip site status
 ```
+
+### Deploy
+Give `deploy` your built folder. After this, `site/current` leads to release 1.
+
+```console
+$ echo 'Hello' > build/index.html
+$ flip site deploy build
+flip: prepared release 1
+flip: flipped to release 1
+flip: release 1 is proven
+```
+
+A release that fails a check is *rejected*, and the site goes back by itself.
+
+```console
+$ echo 'Oops' > build/index.html
+$ flip site deploy build
+flip: prepared release 2
+flip: flipped to release 2
+flip: rejecting release 2: the check `grep -q Hello "$FLIP_SITE/current/index.html"` exited with 1 after the flip
+flip: went back to release 1
+```
+
+### Roll back
+If a release passes its checks but turns out to be bad, `rollback` rejects it and goes back to the
+newest proven one. Here that's release 1, since 2 was rejected. A rejection is final.
+
+```console
+$ echo 'Hello again' > build/index.html
+$ flip site deploy build
+flip: prepared release 3
+flip: flipped to release 3
+flip: release 3 is proven
+flip: pruned release 2
+$ flip site rollback
+flip: rejecting release 3: rolled back
+flip: went back to release 1
+$ cat site/current/index.html
+Hello
+```
+
+That deploy also *pruned* release 2, which means that it removed a folder that was no longer needed.
+
+At any time, `flip site status` shows which release is live, what became of the others, and where a
+rollback would go. That release is called the *rollback target*.
+
+## Commands and settings
+Each command is run as `flip SITE COMMAND`.
 
 | Command | What it does |
 |-|-|
@@ -69,11 +126,14 @@ These two, and a plain `rollback`, take:
 | `--reason TEXT` | What `status` shows for each release that's newly rejected. It can't be blank. The default is "rolled back", or for `reject`, "rejected by hand". A release that's already rejected keeps its first reason. |
 | `--dry-run` | Prints what would happen, since a rejection is final. It changes nothing and runs no check. It's refused if the real request would be, or if the site needs recovery. |
 
-```
-$ flip site rollback --to 3 --dry-run
+This adds releases 4, 5 and 6 to the site above, and asks what going back to 4 would do.
+
+```console
+$ for _ in 4 5 6; do flip site deploy build 2> /dev/null; done
+$ flip site rollback --to 4 --dry-run
+reject: 6
 reject: 5
-reject: 4
-live: 3
+live: 4
 rollback target: 1
 ```
 
@@ -128,11 +188,25 @@ print.
 NOTES.md has the finer rules.
 
 ## What's proved, and what's tested
-The proofs hold for any history, and any results from the disk and the checks. They mostly say what
-the command can't do. That it gets its job done is only tested: that a good release goes live, that
-one which fails is rejected, that the site then goes back, and that old or expired releases are
-removed.
+Stet's compiler proves these things about flip, for any history and whatever the disk and your
+checks answer:
+- The link is only flipped to a release that has just passed `checks_before`, or back to a proven
+  one.
+- A release only becomes proven if all of your checks passed, its shared paths were found connected,
+  and the link named it at the start and the end of `checks_after`.
+- The rollback target is the newest proven release that has a folder and isn't live. No command
+  undoes a rejection.
+- Pruning never removes the live release, its rollback target, or a release that was found to be
+  linked to. Finding those links is only tested.
+- A dry run changes no file of the site.
 
+So the proofs mostly say what flip can't do. That it gets its job done is only tested: that the copy
+is complete, that a good release goes live, that one which fails is rejected, that the site then
+goes back, and that old or expired releases are removed. So is ending on a whole release after a
+kill or a power cut. The proofs also rely on flip reading its command line, its settings, the link
+and the folders correctly, and on Stet's runtime.
+
+### The proofs in detail
 Below, an *undecided* release is one that's still prepared or tried, as after a kill.
 
 | About | Proved | Only tested |
@@ -155,7 +229,7 @@ Below, an *undecided* release is one that's still prepared or tried, as after a 
 All of these rely on reading the command line, the settings, the link and the folders correctly,
 which is only tested. So are the exit codes, and that a failed deploy rejects only its own release.
 
-The tests:
+### The tests
 - Deploy, rollback, reject, recovery and pruning run on a simulated disk, with a kill, a power cut
   or a disk error at each file operation, and two commands run at once. The site is also replaced by
   another at each file operation of a deploy, a plain rollback and a prune.
@@ -174,5 +248,6 @@ The tests:
 - The search compares folders by inode, to notice a bind mount. No test makes one, so a folder
   that's moved after the search stands in for it.
 
-Checked at run time: the settings, the numbering in a saved history, that a release is in the right
-state for each change to it, and that the site's path still leads to the folder that was locked.
+Some things are checked on every run instead: the settings, the numbering in a saved history, that a
+release is in the right state for each change to it, and that the site's path still leads to the
+folder that was locked.
