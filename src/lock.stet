@@ -36,10 +36,10 @@ fn require_in_place(top: io.Folder, site_path: Path) {
 }
 
 pub fn is_busy(site_path: Path) -> Bool {
-  _lock = io.Folder.open_to_read(site_path)
-      .lock(0s, shared: true) catch io.Error { reason: :busy, .. } {
-    return true
+  {
+    _lock = io.Folder.open_to_read(site_path).lock(0s, shared: true)
+    false
+  } catch io.Error { reason: :busy, .. } {
+    true
   }
-
-  false
 }
